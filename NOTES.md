@@ -1,0 +1,14 @@
+# Notes
+
+## Open questions about the spec
+- **What if both kinds of evidence are there?** A large panel can show that the oils differ, and also that fewer people notice than the producer would mind. The spec has only three conclusions. The program says "different", which is the cautious one for a producer who asks whether anyone will notice, and adds that the difference is below the limit.
+- **How alike is "similar enough"?** The spec doesn't say, so the producer has to: `--noticers` is the share of people who could tell the oils apart that would be too many. It has no default, and nor do the two error limits.
+- **Which oil is the reference in a duo-trio test?** "Every possible serving order" is taken to mean that both oils take turns, which makes four orders.
+
+## Rules that must always hold
+1. I'm told that two oils are similar enough only on evidence that they are, and never just because no difference showed.
+2. I'm told that two oils differ only if guessing would do that well no more often than my limit allows.
+3. The panel size that I'm given meets both of my error limits exactly as I stated them, and no smaller panel does.
+4. Every possible serving order is used equally often, or within one of that.
+5. The odds of a guess are the true ones for the test, whichever cup a taster favors.
+6. Each taster's answer counts once, against the cups that they were served. An answer that can't be read is never scored as right or wrong.
