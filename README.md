@@ -1,0 +1,3 @@
+# Can Tasters Tell
+
+Plans and scores olive oil tastings with exact odds.
