@@ -1,0 +1,42 @@
+part of binomial
+
+// A tail is its first term and the rest.
+pub proof fn tail_step(odds: Fraction, tasters: Int, right: Int) {
+  claim ways_at_least(odds, tasters, right)
+    == ways_exactly(odds, tasters, right) + ways_at_least(odds, tasters, right + 1)
+
+  if tasters > 0 {
+    tail_step(odds, tasters - 1, right - 1)
+    tail_step(odds, tasters - 1, right)
+  }
+}
+
+// How a term changes with one more right answer, and with one more wrong one.
+proof fn neighboring_terms(odds: Fraction, tasters: Int, right: Int) {
+  require tasters >= 0
+  claim ways_exactly(odds, tasters + 1, right + 1) * (right + 1)
+    == ways_exactly(odds, tasters, right) * odds.part * (tasters + 1)
+  claim ways_exactly(odds, tasters + 1, right) * (tasters + 1 - right)
+    == ways_exactly(odds, tasters, right) * (odds.whole - odds.part) * (tasters + 1)
+
+  terms_in_a_row(odds, tasters, right)
+  terms_in_a_row(odds, tasters, right - 1)
+}
+
+// How a term changes when one wrong answer becomes a right one.
+proof fn terms_in_a_row(odds: Fraction, tasters: Int, right: Int) {
+  require tasters >= 0
+  claim ways_exactly(odds, tasters, right + 1) * (right + 1) * (odds.whole - odds.part)
+    == ways_exactly(odds, tasters, right) * (tasters - right) * odds.part
+
+  if tasters > 0 {
+    terms_in_a_row(odds, tasters - 1, right - 1)
+    terms_in_a_row(odds, tasters - 1, right)
+  }
+}
+
+// Dividing a multiple leaves nothing over.
+proof fn exact_quotient(quotient: Int, factor: Int, divisor: Int) {
+  require divisor > 0, quotient * divisor <= factor * divisor < (quotient + 1) * divisor
+  claim quotient == factor
+}
