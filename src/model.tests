@@ -1,5 +1,6 @@
 // A slow, plain model of the odds, from the textbook formula. It shares no code with the program.
 import big { Integer }
+import ./method { Method }
 
 // The chance of each score from 0 to `tasters`, as counts out of `whole` to the power `tasters`.
 pub fn distribution(part: Int, whole: Int, tasters: Int) -> List<Integer> {
@@ -21,4 +22,27 @@ pub fn total(counts: [Integer]) -> Integer {
   var sum = Integer.from_int(0)
   for count in counts { sum = sum.add(count) }
   sum
+}
+
+pub type WholeRisk = Int where 1 <= it <= 99
+pub type WholeShare = Int where 1 <= it <= 100
+
+// A test with its limits, in whole percentages.
+pub data Question { method: Method, false_alarm: WholeRisk, miss: WholeRisk, noticers: WholeShare }
+
+// The chance of each score if this percentage of people can tell, and the rest guess.
+pub fn Question.scores(self, noticers: Int, tasters: Int) -> List<Integer> {
+  choices = if @method == :duo_trio { 2 } else { 3 }
+  distribution(noticers * choices + (100 - noticers), 100 * choices, tasters)
+}
+
+pub fn is_rare(some_counts: [Integer], all_counts: [Integer], percent: Int) -> Bool {
+  total(some_counts).mul_int(100).compare(total(all_counts).mul_int(percent)) <= 0
+}
+
+pub fn Question.verdict(self, tasters: Int, right: Int) -> Str {
+  alike = @scores(0, tasters)
+  unlike = @scores(@noticers, tasters)
+  if is_rare(alike[right..], alike, @false_alarm) { return "different" }
+  if is_rare(unlike[..right + 1], unlike, @miss) { "similar enough" } else { "undecided" }
 }

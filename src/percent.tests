@@ -1,4 +1,4 @@
-fn percent(text: Str) -> Percent { Percent.read(text) else panic("that's a percentage") }
+import ./samples { percent }
 
 fn chance(ways: Int, total: Int) -> Chance {
   Chance { ways: Integer.from_int(ways), total: Integer.from_int(total) }

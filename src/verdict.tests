@@ -1,0 +1,57 @@
+import ./model { Question }
+import ./samples { design_for, stated }
+
+type SmallPanel = Int where 0 <= it <= 30
+
+fn verdict_on(design: Design, tasters: Int, right: Int) -> Verdict {
+  weigh(design, Score { tasters, right }).verdict
+}
+
+test "every score gets the model's verdict" (question: Question, tasters: SmallPanel) {
+  for right in 0..=tasters {
+    expect verdict_on(design_for(question), tasters, right).text == question.verdict(tasters, right)
+  }
+}
+
+test "the lowest scores that show a difference are those in the usual tables" {
+  triangle = stated(:triangle, "5%", "5%", "30%")
+  duo_trio = stated(:duo_trio, "5%", "5%", "30%")
+  (design, tasters, right) = each(
+    (triangle, 6, 5),
+    (triangle, 24, 13),
+    (triangle, 60, 27),
+    (duo_trio, 10, 9),
+    (duo_trio, 40, 26),
+  )
+  expect verdict_on(design, tasters, right) == :different
+  expect verdict_on(design, tasters, right - 1) != :different
+}
+
+test "a small panel that does no better than guessing is undecided" {
+  expect verdict_on(stated(:triangle, "5%", "5%", "30%"), 12, 4) == :undecided
+  expect verdict_on(stated(:triangle, "5%", "5%", "30%"), 120, 40) == :similar
+}
+
+test "a chance that equals its limit is within it" {
+  expect verdict_on(stated(:duo_trio, "3.125%", "5%", "30%"), 5, 5) == :different
+  expect verdict_on(stated(:duo_trio, "3.12499999999999%", "5%", "30%"), 5, 5) == :undecided
+  expect verdict_on(stated(:duo_trio, "5%", "1%", "80%"), 2, 0) == :similar
+  expect verdict_on(stated(:duo_trio, "5%", "0.99999999999999%", "80%"), 2, 0) == :undecided
+}
+
+test "a small but real difference is a difference" {
+  findings = weigh(stated(:triangle, "5%", "5%", "30%"), Score { tasters: 300, right: 120 })
+  expect findings.similarity.is_enough and findings.verdict == :different
+}
+
+test "oils that too many can tell apart seldom pass as similar, however many that is" (
+  question: Question,
+  tasters: SmallPanel,
+  true_share: model.WholeShare,
+) {
+  chances = question.scores(max(true_share, question.noticers), tasters)
+  passing = List
+    .filled_by(tasters + 1, right => right)
+    .filter(right => verdict_on(design_for(question), tasters, right) == :similar)
+  expect model.is_rare(passing.map(right => chances[right]), chances, question.miss)
+}
