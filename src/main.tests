@@ -5,6 +5,12 @@ fn with_tool(scene: fn()) { scenarios.run(main, autostart: false, scene) }
 
 fn printed(text: Str) -> CommandResult { CommandResult { stdout: "{text}\n" } }
 
+fn refused(message: Str) -> CommandResult {
+  CommandResult { exit_code: 2, stderr: "tasters: {message} (see --help)\n" }
+}
+
+const limits = "--false-alarm 5% --miss 10% --noticers 30%"
+
 test "odds shows where the odds of a guess come from" with scenarios {
   with_tool(() => {
     expect run_command("odds duo-trio") == printed("""
@@ -14,5 +20,49 @@ test "odds shows where the odds of a guess come from" with scenarios {
       Each has 2 possible answers, and 4 of those 8 are right.
       """)
     expect run_command("odds hexagon").exit_code == 2
+  })
+}
+
+test "score shows each kind of evidence, and then concludes" with scenarios {
+  with_tool(() => {
+    expect run_command("score triangle {limits} --right 14 --tasters 40") == printed("""
+      Triangle test: pick the odd cup from three. A guess is right 1 time in 3.
+      Right answers: 14 of 40
+
+      Evidence of a difference: no
+        If nobody could tell, the chance of 14 or more right
+        would be 47.03%, which is over your limit of 5%.
+      Evidence of similarity: yes
+        If 30% of people could tell, the chance of 14 or fewer right
+        would be 1.51%, which is within your limit of 10%.
+
+      Conclusion: similar enough
+        Fewer than 30% of people can tell the oils apart.
+      """)
+  })
+}
+
+test "score explains each of the other conclusions" with scenarios {
+  (counts, conclusion, explanation) = each(
+    ("--right 4 --tasters 12", "undecided", "that doesn't show that the oils are alike."),
+    ("--right 9 --tasters 12", "different", "Some people can tell the oils apart."),
+    ("--right 120 --tasters 300", "different", "though the evidence is that fewer than 30% can."),
+  )
+  with_tool(() => {
+    output = run_command("score tetrad {limits} {counts}").stdout
+    expect output.contains("\nConclusion: {conclusion}\n") and output.ends_with("{explanation}\n")
+  })
+}
+
+test "score refuses counts and limits that make no sense" with scenarios {
+  with_tool(() => {
+    expect run_command("score triangle {limits} --right 5 --tasters 4")
+      == refused("--right is more than --tasters")
+    expect run_command("score triangle {limits} --right 0 --tasters 0")
+      == refused("--tasters: must be at least 1")
+    expect run_command("score triangle --alpha 100% --beta 0.1 --pd 0.3 --right 1 --tasters 2")
+      == refused("--false-alarm: must be below 100%")
+    expect run_command("score triangle --alpha 5% --pd 30% --right 1 --tasters 2")
+      == refused("--miss is needed")
   })
 }
