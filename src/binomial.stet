@@ -42,13 +42,13 @@ pub spec fn ways_at_most(odds: Fraction, tasters: Int, right: Int) -> Int {
 // where working out their chances afresh would take a few for each taster so far.
 pub type Tally {
   pub readonly odds: Fraction,
-  pub readonly tasters: Int,
-  pub readonly right: Int,
+  pub readonly tasters: Size,
+  pub readonly right: Size,
   exactly: Integer,
   more: Integer,
   total: Integer,
 }
-  claim 0 <= @right <= @tasters
+  claim @right <= @tasters
   claim @exactly.value() == ways_exactly(@odds, @tasters, @right)
   claim @more.value() == ways_at_least(@odds, @tasters, @right + 1)
   claim @total.value() == all_ways(@odds, @tasters)
@@ -122,4 +122,12 @@ pub fn Tally.at_most(self) -> Chance {
   claim result.total.value() == all_ways(@odds, @tasters)
 
   Chance { ways: @total.sub(@more), total: @total }
+}
+
+// The chance of a higher score than this one.
+pub fn Tally.above(self) -> Chance {
+  claim result.ways.value() == ways_at_least(@odds, @tasters, @right + 1)
+  claim result.total.value() == all_ways(@odds, @tasters)
+
+  Chance { ways: @more, total: @total }
 }

@@ -46,3 +46,17 @@ pub fn Question.verdict(self, tasters: Int, right: Int) -> Str {
   if is_rare(alike[right..], alike, @false_alarm) { return "different" }
   if is_rare(unlike[..right + 1], unlike, @miss) { "similar enough" } else { "undecided" }
 }
+
+// Tries every threshold, and returns the lowest that meets both limits.
+pub fn Question.threshold(self, tasters: Int) -> Int? {
+  alike = @scores(0, tasters)
+  unlike = @scores(@noticers, tasters)
+  for threshold in 0..=tasters + 1 {
+    if is_rare(alike[threshold..], alike, @false_alarm)
+        and is_rare(unlike[..threshold], unlike, @miss) {
+      return threshold
+    }
+  }
+
+  none
+}

@@ -40,3 +40,27 @@ proof fn exact_quotient(quotient: Int, factor: Int, divisor: Int) {
   require divisor > 0, quotient * divisor <= factor * divisor < (quotient + 1) * divisor
   claim quotient == factor
 }
+
+// A higher score is no easier to reach.
+pub proof fn tail_shrinks(odds: Fraction, tasters: Int, low: Int, high: Int) {
+  decreases high - low
+  claim if low <= high {
+    ways_at_least(odds, tasters, high) <= ways_at_least(odds, tasters, low)
+  }
+
+  if low < high {
+    tail_step(odds, tasters, low)
+    tail_shrinks(odds, tasters, low + 1, high)
+  }
+}
+
+// One more taster adds either nothing or one to the score.
+pub proof fn tail_grows_with_panel(odds: Fraction, tasters: Int, right: Int) {
+  require tasters >= 0
+  claim ways_at_least(odds, tasters + 1, right + 1)
+    <= odds.whole * ways_at_least(odds, tasters, right)
+  claim odds.whole * ways_at_least(odds, tasters, right) <= ways_at_least(odds, tasters + 1, right)
+
+  tail_step(odds, tasters, right - 1)
+  tail_step(odds, tasters, right)
+}

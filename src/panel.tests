@@ -1,0 +1,47 @@
+import ./model { Question }
+import ./samples { design_for, stated }
+import ./method { Method }
+
+fn smallest_size(design: Design) -> Int {
+  smallest(design, _ => {}).tasters()
+}
+
+test "each size is enough when the model says so, with the same threshold" (question: Question) {
+  for tasters in 0..=30 {
+    panel = of_size(design_for(question), tasters)
+    threshold: Int? = if panel.is_enough() { panel.threshold() } else { none }
+    expect threshold == question.threshold(tasters)
+  }
+}
+
+test "the smallest panel is the model's" {
+  question = Question {
+    method: each(Method.all),
+    false_alarm: each(1, 20),
+    miss: each(5, 60),
+    noticers: each(45, 100),
+  }
+
+  var tasters = 0
+  while question.threshold(tasters) is none { tasters += 1 }
+  expect smallest_size(design_for(question)) == tasters
+}
+
+test "the sizes are those in the usual tables" {
+  expect smallest_size(stated(:triangle, "5%", "20%", "30%")) == 40
+  expect smallest_size(stated(:triangle, "5%", "10%", "30%")) == 53
+  expect smallest_size(stated(:triangle, "5%", "5%", "20%")) == 147
+  expect smallest_size(stated(:duo_trio, "5%", "20%", "30%")) == 69
+}
+
+test "a larger panel can break a limit that a smaller one meets" {
+  design = stated(:triangle, "5%", "10%", "30%")
+  expect of_size(design, 53).is_enough() and not of_size(design, 54).is_enough()
+}
+
+test "a limit is met exactly as stated, to its last place" {
+  expect smallest_size(stated(:duo_trio, "3.125%", "1%", "100%")) == 5
+  expect smallest_size(stated(:duo_trio, "3.12499999999999%", "1%", "100%")) == 6
+  expect smallest_size(stated(:duo_trio, "25%", "19%", "80%")) == 2
+  expect smallest_size(stated(:duo_trio, "25%", "18.99999999999999%", "80%")) == 5
+}
