@@ -1,6 +1,7 @@
 import cli
 import ./design { Design, Risk }
 import ./method { Method }
+import ./panel
 import ./percent { Percent }
 import ./report
 import ./verdict { Score }
@@ -9,6 +10,7 @@ import ./verdict { Score }
 // TEST is triangle, tetrad or duo-trio.
 type Command =
   | odds(test: Method)                    // show how often a guess is right, and why
+  | plan(test: Method, Limits, Plan)      // find the panel size for your error limits
   | score(test: Method, Limits, Answers)  // conclude different, similar enough or undecided
 
 data Limits {
@@ -19,6 +21,10 @@ data Limits {
 
 type Count = Int where it >= 0, "can't be negative"
 type PanelSize = Int where it >= 1, "must be at least 1"
+
+data Plan {
+  tasters: PanelSize?,  // check a panel of this size, in place of finding the smallest
+}
 
 data Answers {
   right: Count,        // how many tasters were right
@@ -35,6 +41,22 @@ Limits is cli.Cli {
 
 fn Limits.design(self, method: Method) -> Design { Design(method, @false_alarm, @miss, @noticers) }
 
+// A search that gets this far has taken a second or so, and slows down as it goes.
+const progress_interval = 20_000
+
+fn report_progress(too_few: Int) {
+  if too_few > 0 and too_few % progress_interval == 0 {
+    Log.line("tasters: still searching, as it takes more than {too_few} tasters")
+  }
+}
+
+fn run_plan(design: Design, plan: Plan) {
+  Console.print(match plan.tasters {
+    some(tasters) => report.describe_chosen_panel(panel.of_size(design, tasters))
+    none => report.describe_smallest_panel(panel.smallest(design, report_progress))
+  })
+}
+
 fn run_score(design: Design, answers: Answers) {
   score = Score { tasters: answers.tasters, right: answers.right }
   Console.print(report.describe_findings(design, score, verdict.weigh(design, score)))
@@ -44,6 +66,7 @@ fn main() -> u8 {
   command = cli.read<Command>("tasters", reject_repeats: true) catch e { return cli.report(e) }
   match command {
     :odds(method) => Console.print(report.describe_odds(method))
+    :plan(method, limits, plan) => run_plan(limits.design(method), plan)
     :score(method, limits, answers) => run_score(limits.design(method), answers)
   }
 

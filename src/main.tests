@@ -66,3 +66,37 @@ test "score refuses counts and limits that make no sense" with scenarios {
       == refused("--miss is needed")
   })
 }
+
+test "plan gives the smallest panel, its real risks and the next sizes that would do"
+    with scenarios {
+  with_tool(() => {
+    expect run_command("plan triangle {limits}") == printed("""
+      Triangle test: pick the odd cup from three. A guess is right 1 time in 3.
+
+      The smallest panel that meets both limits is 53.
+        24 or more right means different. 23 or fewer means similar enough.
+        If nobody can tell, the chance of a false alarm
+        is 4.69%, which is within your limit of 5%.
+        If 30% of people can tell, the chance of missing it
+        is 9.49%, which is within your limit of 10%.
+
+      Larger sizes up to 63 that meet both limits: 55, 57, 58, 59, 60, 61, 62, 63
+      """)
+  })
+}
+
+test "plan checks a size of the producer's choosing" with scenarios {
+  (tasters, expected) = each(
+    (55, "A panel of 55 meets both limits.\n  25 or more right means different. 24 or fewer means"),
+    (
+      54,
+      "A panel of 54 can't meet both limits.\n  25 or more right means different. The tasting may",
+    ),
+    (54, "is 12.06%, which is over your limit of 10%."),
+    (2, "No score from so few tasters would mean different."),
+    (2, "Larger sizes up to 12 that meet both limits: none"),
+  )
+  with_tool(() => {
+    expect run_command("plan triangle {limits} --tasters {tasters}").stdout.contains(expected)
+  })
+}

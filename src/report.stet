@@ -1,8 +1,11 @@
 // Puts results into words.
 import ./design { Design }
 import ./method { Method }
-import ./percent { Percent }
+import ./panel { Panel }
+import ./percent { Chance, Percent }
 import ./verdict { Evidence, Findings, Score }
+
+const larger_sizes_shown = 10
 
 fn introduce(method: Method) -> Text {
   guess = method.guess()
@@ -20,9 +23,9 @@ pub fn describe_odds(method: Method) -> Text {
     """
 }
 
-fn describe_evidence(evidence: Evidence, limit: Percent) -> Text {
-  comparison = if evidence.is_enough { "within" } else { "over" }
-  "{evidence.chance.text_beside(limit)}, which is {comparison} your limit of {limit}"
+fn compare(chance: Chance, limit: Percent) -> Text {
+  comparison = if chance.meets(limit) { "within" } else { "over" }
+  "{chance.text_beside(limit)}, which is {comparison} your limit of {limit}"
 }
 
 fn yes_or_no(evidence: Evidence) -> Str {
@@ -45,12 +48,64 @@ pub fn describe_findings(design: Design, score: Score, findings: Findings) -> Te
 
     Evidence of a difference: {yes_or_no(findings.difference)}
       If nobody could tell, the chance of {score.right} or more right
-      would be {describe_evidence(findings.difference, design.false_alarm)}.
+      would be {compare(findings.difference.chance, design.false_alarm)}.
     Evidence of similarity: {yes_or_no(findings.similarity)}
       If {design.noticers} of people could tell, the chance of {score.right} or fewer right
-      would be {describe_evidence(findings.similarity, design.miss)}.
+      would be {compare(findings.similarity.chance, design.miss)}.
 
     Conclusion: {findings.verdict.text}
       {explain_verdict(design, findings)}
     """
+}
+
+fn describe_thresholds(panel: Panel) -> Text {
+  threshold = panel.threshold()
+  different = if threshold > panel.tasters() {
+    "No score from so few tasters would mean different."
+  } else {
+    "{threshold} or more right means different."
+  }
+
+  if panel.is_enough() {
+    "{different} {threshold - 1} or fewer means similar enough."
+  } else {
+    "{different} The tasting may end undecided."
+  }
+}
+
+// Says which of the next few sizes would also do, since adding a taster can break a limit.
+fn describe_larger_panels(panel: Panel) -> Text {
+  var larger = panel, sizes = List<Text>()
+  for _ in 0..larger_sizes_shown {
+    larger = larger.grown()
+    if larger.is_enough() { sizes.push("{larger.tasters()}") }
+  }
+
+  listed = if sizes.is_empty() { "none" } else { sizes.join(", ") }
+  "Larger sizes up to {larger.tasters()} that meet both limits: {listed}"
+}
+
+fn describe_panel(panel: Panel, headline: Str) -> Text {
+  design = panel.design
+  """
+    {introduce(design.method)}
+
+    {headline}
+      {describe_thresholds(panel)}
+      If nobody can tell, the chance of a false alarm
+      is {compare(panel.false_alarm(), design.false_alarm)}.
+      If {design.noticers} of people can tell, the chance of missing it
+      is {compare(panel.miss(), design.miss)}.
+
+    {describe_larger_panels(panel)}
+    """
+}
+
+pub fn describe_smallest_panel(panel: Panel) -> Text {
+  describe_panel(panel, "The smallest panel that meets both limits is {panel.tasters()}.")
+}
+
+pub fn describe_chosen_panel(panel: Panel) -> Text {
+  outcome = if panel.is_enough() { "meets both limits" } else { "can't meet both limits" }
+  describe_panel(panel, "A panel of {panel.tasters()} {outcome}.")
 }
