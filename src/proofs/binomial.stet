@@ -64,3 +64,57 @@ pub proof fn tail_grows_with_panel(odds: Fraction, tasters: Int, right: Int) {
   tail_step(odds, tasters, right - 1)
   tail_step(odds, tasters, right)
 }
+
+// No chance is above 100%.
+pub proof fn tail_is_a_part(odds: Fraction, tasters: Int, right: Int) {
+  claim ways_at_least(odds, tasters, right) <= all_ways(odds, tasters)
+
+  if tasters > 0 {
+    tail_is_a_part(odds, tasters - 1, right - 1)
+    tail_is_a_part(odds, tasters - 1, right)
+  }
+}
+
+// Tasters with better odds are at least as likely to reach any score.
+pub proof fn better_odds_score_higher(worse: Fraction, better: Fraction, tasters: Int, right: Int) {
+  require worse.part * better.whole <= better.part * worse.whole
+  claim ways_at_least(worse, tasters, right) * all_ways(better, tasters)
+    <= ways_at_least(better, tasters, right) * all_ways(worse, tasters)
+
+  if tasters > 0 {
+    others = tasters - 1
+    better_odds_score_higher(worse, better, others, right - 1)
+    better_odds_score_higher(worse, better, others, right)
+    tail_step(worse, others, right - 1)
+    weighted_means(
+      worse,
+      ways_at_least(worse, others, right - 1) * all_ways(better, others),
+      ways_at_least(worse, others, right) * all_ways(better, others),
+      better,
+      ways_at_least(better, others, right - 1) * all_ways(worse, others),
+      ways_at_least(better, others, right) * all_ways(worse, others),
+    )
+  }
+}
+
+// A weighted mean of two numbers grows with each of them, and with the weight on the higher.
+proof fn weighted_means(
+  weight: Fraction,
+  high: Int,
+  low: Int,
+  new_weight: Fraction,
+  new_high: Int,
+  new_low: Int,
+) {
+  require weight.part * new_weight.whole <= new_weight.part * weight.whole
+  require low <= high, high <= new_high, low <= new_low
+  claim (weight.part * high + (weight.whole - weight.part) * low) * new_weight.whole
+    <= (new_weight.part * new_high + (new_weight.whole - new_weight.part) * new_low) * weight.whole
+
+  spec rest = new_weight.whole - new_weight.part
+  prove weight.part * new_weight.whole * (high - low)
+    <= new_weight.part * weight.whole * (high - low)
+  prove new_weight.part * high + rest * low <= new_weight.part * new_high + rest * new_low
+  prove (new_weight.part * high + rest * low) * weight.whole
+    <= (new_weight.part * new_high + rest * new_low) * weight.whole
+}

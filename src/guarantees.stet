@@ -1,0 +1,118 @@
+// What the producer can count on from a whole tasting. Nothing here runs: it's all proved.
+import ./binomial { all_ways, ways_at_least, ways_at_most, ways_exactly }
+import ./design { Design }
+import ./fraction { Fraction }
+import ./panel { Panel }
+import ./percent { Percent, is_within }
+import ./verdict { Score, weigh }
+
+// Adds up the cases that give evidence of a difference, among the scores in `low..=tasters`.
+spec fn ways_to_differ(design: Design, odds: Fraction, tasters: Int, low: Int) -> Int {
+  decreases tasters + 1 - low
+
+  if low > tasters { return 0 }
+  here = if design.shows_difference(tasters, low) { ways_exactly(odds, tasters, low) } else { 0 }
+  here + ways_to_differ(design, odds, tasters, low + 1)
+}
+
+// Adds up the cases that give evidence of similarity, among the scores in `0..=high`.
+spec fn ways_to_pass(design: Design, odds: Fraction, tasters: Int, high: Int) -> Int {
+  decreases high + 1
+
+  if high < 0 { return 0 }
+  here = if design.shows_similarity(tasters, high) { ways_exactly(odds, tasters, high) } else { 0 }
+  here + ways_to_pass(design, odds, tasters, high - 1)
+}
+
+// Whatever the panel's size, oils that nobody can tell apart are seldom called different.
+pub proof fn false_alarms_are_rare(design: Design, tasters: Size) {
+  claim is_within(
+    ways_to_differ(design, design.guessing, tasters, 0),
+    all_ways(design.guessing, tasters),
+    design.false_alarm,
+  )
+
+  false_alarms_from(design, tasters, 0)
+}
+
+// Whatever the panel's size, oils that too many can tell apart seldom pass as similar. `actual` is
+// the real odds of a right answer, which may be anywhere from the producer's limit up.
+pub proof fn false_passes_are_rare(design: Design, tasters: Size, actual: Fraction) {
+  require design.noticing.part * actual.whole <= actual.part * design.noticing.whole
+  claim is_within(
+    ways_to_pass(design, actual, tasters, tasters),
+    all_ways(actual, tasters),
+    design.miss,
+  )
+
+  false_passes_up_to(design, actual, tasters, tasters)
+}
+
+// Oils that every taster told apart never pass as similar, however loose the limits are.
+pub proof fn a_perfect_score_never_passes(design: Design, score: Score) {
+  require score.right == score.tasters
+  claim if weigh(design, score) returns findings { findings.verdict != :similar }
+}
+
+// A panel that meets both limits is scored just as its plan says, and so is never undecided.
+pub proof fn scoring_follows_the_plan(panel: Panel, score: Score) {
+  require panel.is_enough(), score.tasters == panel.tasters()
+  claim if weigh(panel.design, score) returns findings {
+    findings.verdict == if score.right >= panel.threshold() { :different } else { :similar }
+  }
+
+  design = panel.design
+  binomial.tail_shrinks(design.guessing, score.tasters, panel.threshold(), score.right)
+  binomial.tail_shrinks(design.guessing, score.tasters, score.right, panel.threshold() - 1)
+  binomial.tail_shrinks(design.noticing, score.tasters, score.right + 1, panel.threshold())
+}
+
+proof fn false_alarms_from(design: Design, tasters: Size, low: Int) {
+  decreases tasters + 1 - low
+
+  spec ways = ways_to_differ(design, design.guessing, tasters, low)
+  claim ways <= ways_at_least(design.guessing, tasters, low)
+  claim is_within(ways, all_ways(design.guessing, tasters), design.false_alarm)
+
+  if low <= tasters {
+    binomial.tail_step(design.guessing, tasters, low)
+    false_alarms_from(design, tasters, low + 1)
+  }
+}
+
+proof fn false_passes_up_to(design: Design, actual: Fraction, tasters: Size, high: Int) {
+  decreases high + 1
+  require design.noticing.part * actual.whole <= actual.part * design.noticing.whole
+
+  spec ways = ways_to_pass(design, actual, tasters, high)
+  claim ways <= ways_at_most(actual, tasters, high)
+  claim is_within(ways, all_ways(actual, tasters), design.miss)
+
+  binomial.tail_is_a_part(actual, tasters, high + 1)
+  if high >= 0 {
+    binomial.tail_step(actual, tasters, high)
+    false_passes_up_to(design, actual, tasters, high - 1)
+    binomial.better_odds_score_higher(design.noticing, actual, tasters, high + 1)
+    if design.shows_similarity(tasters, high) {
+      smaller_chance_is_within(
+        ways_at_most(actual, tasters, high),
+        all_ways(actual, tasters),
+        ways_at_most(design.noticing, tasters, high),
+        all_ways(design.noticing, tasters),
+        design.miss,
+      )
+    }
+  }
+}
+
+proof fn smaller_chance_is_within(
+  ways: Int,
+  total: Int,
+  more_ways: Int,
+  more_total: Int,
+  limit: Percent,
+) {
+  require total > 0, more_total > 0, ways * more_total <= more_ways * total
+  require is_within(more_ways, more_total, limit)
+  claim is_within(ways, total, limit)
+}
