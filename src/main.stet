@@ -1,16 +1,19 @@
 import cli
+import io
 import ./design { Design, Risk }
 import ./method { Method }
 import ./panel
 import ./percent { Percent }
 import ./report
+import ./sheet
 import ./verdict { Score }
 
 // Plans and scores tastings that ask whether two oils can be told apart.
 // TEST is triangle, tetrad or duo-trio.
 type Command =
-  | odds(test: Method)                    // show how often a guess is right, and why
-  | plan(test: Method, Limits, Plan)      // find the panel size for your error limits
+  | odds(test: Method)  // show how often a guess is right, and why
+  | plan(test: Method, Limits, Plan)  // find the panel size for your error limits
+  | orders(test: Method, Serving)  // print balanced serving orders, as a CSV sheet to fill in
   | score(test: Method, Limits, Answers)  // conclude different, similar enough or undecided
 
 data Limits {
@@ -20,10 +23,15 @@ data Limits {
 }
 
 type Count = Int where it >= 0, "can't be negative"
-type PanelSize = Int where it >= 1, "must be at least 1"
+type PanelSize = Size where it >= 1, "must be at least 1"
 
 data Plan {
   tasters: PanelSize?,  // check a panel of this size, in place of finding the smallest
+}
+
+data Serving {
+  tasters: PanelSize,  // how many will taste
+  seed: u64?,          // print the same sheet as an earlier run that had this seed
 }
 
 data Answers {
@@ -57,6 +65,15 @@ fn run_plan(design: Design, plan: Plan) {
   })
 }
 
+fn run_orders(method: Method, serving: Serving) {
+  seed = serving.seed else u64(Random.below(1_000_000_000))
+  io.with_stdout(add => add(sheet.write(method, serving.tasters, seed)))
+  io.print_error("""
+    Keep this sheet from the tasters. To print it again, use --seed {seed}.
+    Under "answer", write {sheet.answer_form(method)}.
+    """)
+}
+
 fn run_score(design: Design, answers: Answers) {
   score = Score { tasters: answers.tasters, right: answers.right }
   Console.print(report.describe_findings(design, score, verdict.weigh(design, score)))
@@ -67,6 +84,7 @@ fn main() -> u8 {
   match command {
     :odds(method) => Console.print(report.describe_odds(method))
     :plan(method, limits, plan) => run_plan(limits.design(method), plan)
+    :orders(method, serving) => run_orders(method, serving)
     :score(method, limits, answers) => run_score(limits.design(method), answers)
   }
 

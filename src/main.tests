@@ -100,3 +100,30 @@ test "plan checks a size of the producer's choosing" with scenarios {
     expect run_command("plan triangle {limits} --tasters {tasters}").stdout.contains(expected)
   })
 }
+
+test "orders prints a sheet, and says how to fill it in" with scenarios {
+  with_tool(() => {
+    result = run_command("orders duo-trio --tasters 5 --seed 7")
+    expect result.exit_code == 0
+    expect result.stdout == """
+      taster,order,cup1,cup2,answer
+      1,B:BA,154,194,
+      2,A:BA,463,237,
+      3,A:AB,587,758,
+      4,B:AB,945,892,
+      5,A:AB,506,605,
+
+      """
+    expect result.stderr.contains("write the code of the cup that matches the reference.")
+  })
+}
+
+test "without a seed each sheet is new, and names the seed that repeats it" with scenarios {
+  with_tool(() => {
+    first = run_command("orders tetrad --tasters 9")
+    expect run_command("orders tetrad --tasters 9").stdout != first.stdout
+    rest = first.stderr.cut_text("--seed ").1 else panic("it names the seed")
+    (seed, _) = rest.cut('.')
+    expect run_command("orders tetrad --tasters 9 --seed {seed}") == first
+  })
+}
