@@ -20,3 +20,90 @@ test "a sheet has balanced orders, and different three-digit codes for each tast
     expect Int(tasters) / orders.size <= uses <= Int(tasters).ceil_div(orders.size)
   }
 }
+
+type Response = right | wrong | absent
+
+// Answers as a taster would who knows which oil is in each cup, going by the order's letters alone.
+fn respond(order: Str, codes: [Text], response: Response) -> Text {
+  if response == :absent { return "" }
+  letters = order.bytes.last_items(codes.size)
+  if codes.size == 4 {
+    partner = [1, 2, 3].first_where(at => (letters[at] == letters[0]) == (response == :right))
+    return "{codes[partner else panic("there are two of each")]}+{codes[0]}"
+  }
+
+  wanted = if codes.size == 2 { order[0] } else if order.count("A") == 1 { 'A' } else { 'B' }
+  codes[
+    letters.find_where(letter => (letter == wanted) == (response == :right))
+      else panic("both oils are served")
+  ]
+}
+
+test "a filled sheet scores as it was answered" (
+  method: Method,
+  responses: List<Response>,
+  seed: u64,
+) {
+  var rows = csv.rows(write(method, responses.size, seed), ',')
+  for at, response in responses {
+    edit row = rows[at + 1]
+    last = row.size - 1
+    row[last] = respond(row[1], row[2..last], response)
+  }
+
+  results = read(method, rows.map(row => row.join(",")).join("\n"))
+  answered = responses.filter(response => response != :absent)
+  expect results.trials.map(trial => trial.is_right) == answered.map(response => response == :right)
+  expect results.unanswered == responses.size - answered.size
+}
+
+test "a sheet may have been through a spreadsheet" {
+  text = "\u{feff}Answer ;Taster;Order;Cup1;Cup2;Cup3;Cup4;Notes\r\n"
+    + "404 + 303;Amina;aabb;101;202;303;404;\"bitter; green\"\r\n"
+    + ";;;;;;;\r\n"
+    + "101+202;يوسف;ABAB;101;202;303;404;\r\n"
+  expect read(:tetrad, text).score() == Score { tasters: 2, right: 1 }
+}
+
+fn mistake_in(method: Method, text: Str) -> Text {
+  _ = read(method, text) catch e { return "{e.line}: {e.message}" }
+  "none"
+}
+
+test "a row that can't be trusted is refused, with its line" {
+  bad_answer = "the answer must be the code of the odd cup, from 101 202 303"
+  (row, message) = each(
+    ("Omar,AAB,101,202,303,330", bad_answer),
+    ("Omar,AAB,101,202,303,3", bad_answer),
+    ("Omar,AAB,101,202,303,101+303", bad_answer),
+    ("Omar,AAA,101,202,303,303", "the order must be one of AAB ABA ABB BAA BAB BBA"),
+    ("Omar,AAB,101,303,303,303", "each cup needs a code of its own"),
+    ("Omar,AAB,101,,303,303", "each cup needs a code of its own"),
+    (",AAB,101,202,303,303", "the taster is blank"),
+    (" AMINA,AAB,101,202,303,303", "this taster is also on line 2, and may only taste once"),
+  )
+  text = "taster,order,cup1,cup2,cup3,answer\nAmina,ABA,404,505,606,505\n{row}\n"
+  expect mistake_in(:triangle, text) == "3: {message}"
+}
+
+test "a tetrad's answer is two different cups" {
+  answer = each("101", "101+101", "101+", "101+202+303")
+  text = "taster,order,cup1,cup2,cup3,cup4,answer\n1,AABB,101,202,303,404,{answer}"
+  expect mistake_in(:tetrad, text).starts_with("2: the answer must be the codes of either pair")
+}
+
+test "a sheet is only read as the test that it's for" {
+  (written_for, read_as) = (each(Method.all), each(Method.all))
+  expect (mistake_in(read_as, write(written_for, 6, 1)) == "none") == (read_as == written_for)
+}
+
+expect mistake_in(:duo_trio, "") == "1: there's no column named taster"
+expect mistake_in(:duo_trio, "taster,order,cup1,cup2,answer\n1,A:AB,101").starts_with("2: ")
+
+test "a damaged sheet is read or refused, and never gains a taster" (position: u16, byte: u8?) {
+  var bytes = copy "taster,order,cup1,cup2,answer\n1,A:AB,101,202,101\n2,B:AB,303,404,\n".bytes
+  at = Int(position) % bytes.size
+  if byte is some(damage) { bytes[at] = damage } else { bytes.truncate(at) }
+  results = read(:duo_trio, bytes.utf8_lossy()) catch _ { return }
+  expect results.trials.size + results.unanswered <= 2
+}
