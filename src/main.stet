@@ -1,5 +1,6 @@
 import cli
 import io
+import system
 import ./design { Design, Risk }
 import ./method { Method }
 import ./panel
@@ -23,7 +24,7 @@ data Limits {
 }
 
 type Count = Int where it >= 0, "can't be negative"
-type PanelSize = Size where it >= 1, "must be at least 1"
+type PanelSize = Int where 1 <= it <= Size.largest(), "must be at least 1, and not too large"
 
 data Plan {
   tasters: PanelSize?,  // check a panel of this size, in place of finding the smallest
@@ -35,11 +36,13 @@ data Serving {
 }
 
 data Answers {
-  right: Count,        // how many tasters were right
-  tasters: PanelSize,  // how many answered
-} where right <= tasters, "--right is more than --tasters"
+  sheet: cli.FileOrDash?,  // the sheet from `orders`, filled in, or - for standard input
+  right: Count?,           // with no sheet, how many tasters were right
+  tasters: PanelSize?,     // with no sheet, how many answered
+}
 
 Command is cli.Cli
+Answers is cli.Cli { sheet as "SHEET" }
 
 Limits is cli.Cli {
   false_alarm as "--alpha --false-alarm PERCENT",
@@ -74,18 +77,66 @@ fn run_orders(method: Method, serving: Serving) {
     """)
 }
 
-fn run_score(design: Design, answers: Answers) {
-  score = Score { tasters: answers.tasters, right: answers.right }
+// Why a run stopped, and its exit code: 1 for a mistake in a sheet, or 2 if it couldn't be opened.
+data Refusal { exit_code: u8, message: Text }
+
+fn load_sheet(method: Method, file: cli.FileOrDash) -> sheet.Results {
+  bytes = io.reader_or_stdin(file.path()).read_all() catch e {
+    fail Refusal { exit_code: 2, message: "{e}" }
+  }
+
+  text = bytes.utf8()
+    else fail Refusal { exit_code: 1, message: "the sheet must be saved as CSV in UTF-8" }
+  results = sheet.read(method, text) catch mistake {
+    fail Refusal { exit_code: 1, message: "line {mistake.line}: {mistake.message}" }
+  }
+
+  if results.trials.is_empty() {
+    fail Refusal { exit_code: 1, message: "the sheet has no answers" }
+  }
+
+  results
+}
+
+fn print_findings(design: Design, score: Score) {
   Console.print(report.describe_findings(design, score, verdict.weigh(design, score)))
 }
 
-fn main() -> u8 {
-  command = cli.read<Command>("tasters", reject_repeats: true) catch e { return cli.report(e) }
-  match command {
+fn run_score(design: Design, answers: Answers) {
+  match (answers.sheet, answers.right, answers.tasters) {
+    (some(file), none, none) => {
+      results = load_sheet(design.method, file)
+      print_findings(design, results.score())
+      for caution in report.cautions(design.method, results) { Console.print("\n{caution}") }
+    }
+    (none, some(right), some(tasters)) => {
+      if right > tasters {
+        fail cli.invalid("tasters", "--right is more than --tasters")
+      }
+
+      print_findings(design, Score { tasters, right })
+    }
+    else => fail cli.invalid("tasters", "give either a sheet, or both --right and --tasters")
+  }
+}
+
+fn run() {
+  match cli.read<Command>("tasters", reject_repeats: true) {
     :odds(method) => Console.print(report.describe_odds(method))
     :plan(method, limits, plan) => run_plan(limits.design(method), plan)
     :orders(method, serving) => run_orders(method, serving)
     :score(method, limits, answers) => run_score(limits.design(method), answers)
+  }
+}
+
+fn main() -> u8 {
+  run() catch e {
+    return match e {
+      cli.Error(problem) => cli.report(problem)
+      Refusal(refusal) =>
+        io.report(refusal.exit_code, "tasters: {system.unquoted_line(refusal.message)}")
+      io.Error(problem) => io.report(101, "tasters: the output was lost: {problem}")
+    }
   }
 
   0

@@ -1,5 +1,5 @@
 // These tests run the real main on a simulated machine.
-import server/scenarios { CommandResult, run_command }
+import server/scenarios { CommandResult, run_command, write_file }
 
 fn with_tool(scene: fn()) { scenarios.run(main, autostart: false, scene) }
 
@@ -59,7 +59,7 @@ test "score refuses counts and limits that make no sense" with scenarios {
     expect run_command("score triangle {limits} --right 5 --tasters 4")
       == refused("--right is more than --tasters")
     expect run_command("score triangle {limits} --right 0 --tasters 0")
-      == refused("--tasters: must be at least 1")
+      == refused("--tasters: must be at least 1, and not too large")
     expect run_command("score triangle --alpha 100% --beta 0.1 --pd 0.3 --right 1 --tasters 2")
       == refused("--false-alarm: must be below 100%")
     expect run_command("score triangle --alpha 5% --pd 30% --right 1 --tasters 2")
@@ -125,5 +125,49 @@ test "without a seed each sheet is new, and names the seed that repeats it" with
     rest = first.stderr.cut_text("--seed ").1 else panic("it names the seed")
     (seed, _) = rest.cut('.')
     expect run_command("orders tetrad --tasters 9 --seed {seed}") == first
+  })
+}
+
+const header = "taster,order,cup1,cup2,answer\n"
+
+test "a sheet, from a file or a pipe, scores just as its counts do" with scenarios {
+  text = header + "1,A:AB,101,202,101\n2,B:AB,303,404,303\n3,B:BA,505,606,505\n"
+  with_tool(() => {
+    write_file("sheet.csv", text)
+    counted = run_command("score duo-trio {limits} --right 2 --tasters 3")
+    expect counted.exit_code == 0
+    expect run_command("score duo-trio {limits} sheet.csv") == counted
+    expect run_command("score duo-trio {limits} -", input: text) == counted
+  })
+}
+
+test "score points out missing answers, and orders that ended up unbalanced" with scenarios {
+  text = header + "1,A:AB,101,202,101\n2,B:AB,303,404,\n3,A:AB,505,606,505\n"
+  with_tool(() => {
+    output = run_command("score duo-trio {limits} -", input: text).stdout
+    expect output.contains("Right answers: 2 of 2\n")
+    expect output.contains("Left out: 1 taster with no answer.")
+    expect output.contains("Caution: the serving orders that were answered aren't balanced.")
+  })
+}
+
+test "a sheet that can't be scored gives no conclusion" with scenarios {
+  (rows, message) = each(
+    (concat(["1,A:AB,101,202,\n"]), "the sheet has no answers"),
+    (concat(["Za", [0xef], "d,A:AB,101,202,101\n"]), "the sheet must be saved as CSV in UTF-8"),
+    (concat(["1,AAB,101,202,101\n"]), "line 2: the order must be one of A:AB A:BA B:AB B:BA"),
+  )
+  with_tool(() => {
+    expect run_command("score duo-trio {limits} -", input: concat([header, rows]))
+      == CommandResult { exit_code: 1, stderr: "tasters: {message}\n" }
+  })
+}
+
+test "score needs its answers from exactly one place" with scenarios {
+  with_tool(() => {
+    expect run_command("score triangle {limits} {each("", "--right 3", "a.csv --tasters 9")}")
+      == refused("give either a sheet, or both --right and --tasters")
+    expect run_command("score triangle {limits} a.csv")
+      == CommandResult { exit_code: 2, stderr: "tasters: \"a.csv\": no such file or folder\n" }
   })
 }

@@ -3,6 +3,7 @@ import ./design { Design }
 import ./method { Method }
 import ./panel { Panel }
 import ./percent { Chance, Percent }
+import ./sheet { Results }
 import ./verdict { Evidence, Findings, Score }
 
 const larger_sizes_shown = 10
@@ -56,6 +57,26 @@ pub fn describe_findings(design: Design, score: Score, findings: Findings) -> Te
     Conclusion: {findings.verdict.text}
       {explain_verdict(design, findings)}
     """
+}
+
+// Lists what about a sheet could make its odds wrong.
+pub fn cautions(method: Method, results: Results) -> List<Text> {
+  var notes = List<Text>()
+  if results.unanswered > 0 {
+    notes.push("""
+      Left out: {results.unanswered.with_noun("taster", "tasters")} with no answer.
+        That's only fair if they didn't taste. Anyone who tasted has to answer, even by guessing.
+      """)
+  }
+
+  if not results.is_balanced(method) {
+    notes.push("""
+      Caution: the serving orders that were answered aren't balanced.
+        If tasters tend to favor one position, that could sway the result.
+      """)
+  }
+
+  notes
 }
 
 fn describe_thresholds(panel: Panel) -> Text {
