@@ -23,3 +23,26 @@ expect_text out usage
 
 expect_exit 0 "$PROGRAM" odds tetrad
 expect_text out 'A guess is right 1 time in 3.'
+
+# A whole tasting: plan it, print its sheet, have everyone pick the first cup, and score it. The
+# orders are balanced, so exactly a third of them are right.
+limits='--false-alarm 5% --miss 10% --noticers 30%'
+expect_exit 0 "$PROGRAM" plan triangle $limits --tasters 60
+expect_text out 'A panel of 60 meets both limits.'
+"$PROGRAM" orders triangle --tasters 60 2> err | awk -F, -v OFS=, 'NR > 1 { $6 = $3 } 1' > sheet.csv
+expect_exit 0 "$PROGRAM" score triangle $limits sheet.csv
+expect_text out 'Right answers: 20 of 60'
+expect_text out 'Conclusion: similar enough'
+
+expect_exit 1 "$PROGRAM" score duo-trio $limits sheet.csv
+expect_text err 'line 2: the order must be one of'
+
+# Panels far larger than any real one.
+expect_exit 0 "$PROGRAM" plan triangle --false-alarm 5% --miss 5% --noticers 1%
+expect_text out 'The smallest panel that meets both limits is 54430.'
+expect_text err 'still searching'
+
+"$PROGRAM" orders tetrad --tasters 30000 2> err |
+  awk -F, -v OFS=, 'NR > 1 { $7 = $3 "+" $4 } 1' > sheet.csv
+expect_exit 0 "$PROGRAM" score tetrad $limits sheet.csv
+expect_text out 'Right answers: 10000 of 30000'
