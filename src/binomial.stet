@@ -92,7 +92,6 @@ pub fn Tally.with_answer(self, is_right: Bool) -> Tally {
   // The old score is beaten if it was beaten already, or if it was matched and the newcomer is
   // right.
   beaten = @more.mul_int(@odds.whole).add(@exactly.mul_int(@odds.part))
-  proof tail_step(@odds, @tasters, @right)
   proof tail_step(@odds, tasters, right)
   more = if is_right { beaten.sub(exactly) } else { beaten }
 

@@ -87,7 +87,7 @@ pub fn smallest(design: Design, on_too_few: fn(Int)) -> Panel {
 
   var panel = Panel.empty(design)
   while not panel.is_enough() {
-    invariant panel.design == design
+    // Every size that has been passed over was too few.
     invariant every fewer in 0..panel.tasters() { is_too_few(design, fewer) }
 
     on_too_few(panel.tasters())

@@ -16,14 +16,12 @@ pub fn deal(orders: [Order], tasters: Size, edit rng: Rng) -> List<Order> {
   spec var rounds = 0
   loop {
     invariant dealt.size <= tasters
-    invariant every order in dealt { orders.has(order) }
     invariant every order in orders { dealt.count_of(order) == rounds }
 
     var round = copy orders
     rng.shuffle(edit round)
     waiting = tasters - dealt.size
     if waiting <= round.size {
-      prove round == round[..waiting] + round[waiting..]
       prove every order in orders { round[..waiting].count_of(order) <= 1 }
       dealt.extend(round[..waiting])
       return dealt

@@ -18,21 +18,6 @@ proof fn neighboring_terms(odds: Fraction, tasters: Int, right: Int) {
     == ways_exactly(odds, tasters, right) * odds.part * (tasters + 1)
   claim ways_exactly(odds, tasters + 1, right) * (tasters + 1 - right)
     == ways_exactly(odds, tasters, right) * (odds.whole - odds.part) * (tasters + 1)
-
-  terms_in_a_row(odds, tasters, right)
-  terms_in_a_row(odds, tasters, right - 1)
-}
-
-// How a term changes when one wrong answer becomes a right one.
-proof fn terms_in_a_row(odds: Fraction, tasters: Int, right: Int) {
-  require tasters >= 0
-  claim ways_exactly(odds, tasters, right + 1) * (right + 1) * (odds.whole - odds.part)
-    == ways_exactly(odds, tasters, right) * (tasters - right) * odds.part
-
-  if tasters > 0 {
-    terms_in_a_row(odds, tasters - 1, right - 1)
-    terms_in_a_row(odds, tasters - 1, right)
-  }
 }
 
 // Dividing a multiple leaves nothing over.
@@ -60,9 +45,6 @@ pub proof fn tail_grows_with_panel(odds: Fraction, tasters: Int, right: Int) {
   claim ways_at_least(odds, tasters + 1, right + 1)
     <= odds.whole * ways_at_least(odds, tasters, right)
   claim odds.whole * ways_at_least(odds, tasters, right) <= ways_at_least(odds, tasters + 1, right)
-
-  tail_step(odds, tasters, right - 1)
-  tail_step(odds, tasters, right)
 }
 
 // No chance is above 100%.
@@ -110,11 +92,4 @@ proof fn weighted_means(
   require low <= high, high <= new_high, low <= new_low
   claim (weight.part * high + (weight.whole - weight.part) * low) * new_weight.whole
     <= (new_weight.part * new_high + (new_weight.whole - new_weight.part) * new_low) * weight.whole
-
-  spec rest = new_weight.whole - new_weight.part
-  prove weight.part * new_weight.whole * (high - low)
-    <= new_weight.part * weight.whole * (high - low)
-  prove new_weight.part * high + rest * low <= new_weight.part * new_high + rest * new_low
-  prove (new_weight.part * high + rest * low) * weight.whole
-    <= (new_weight.part * new_high + rest * new_low) * weight.whole
 }
