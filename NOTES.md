@@ -12,3 +12,16 @@
 4. Every possible serving order is used equally often, or within one of that.
 5. The odds of a guess are the true ones for the test, whichever cup a taster favors.
 6. Each taster's answer counts once, against the cups that they were served. An answer that can't be read is never scored as right or wrong.
+
+## Other rules
+- A limit is above 0%, and the two risks are below 100%. A percentage with more than 14 decimal places is refused, not rounded. So is a bare number of 1 or more, which may have lost its % sign.
+- A chance that equals its limit is within it.
+- A chance is printed rounded up, to two decimal places or as many as its limit has, so it never looks to be on the wrong side of the limit.
+- An option that's given twice is refused.
+- There's no limit on the size of a panel. A long search says so on standard error, every 20,000 tasters.
+- Cup codes are three digits, and differ within a taster's tray. Another tray may use the same code for either oil.
+- A sheet is CSV in UTF-8, separated by commas, semicolons, tabs or bars. Columns are found by name, and empty rows are skipped.
+- One bad row refuses the whole sheet, by its line. That includes an order from another test, and a taster who appears twice, ignoring case. A sheet with no answers is refused too.
+- A taster with a blank answer is left out of the count, and the report says how many were.
+- If the answered orders aren't balanced, the sheet is still scored, with a caution.
+- Output that can't be written exits with 101, or with 141 if the pipe was closed.
