@@ -30,10 +30,24 @@ pub fn Panel.tasters(self) -> Int { @guessers.tasters }
 pub fn Panel.threshold(self) -> Int { @guessers.right + 1 }
 
 // The chance of reaching the threshold if nobody can tell.
-pub fn Panel.false_alarm(self) -> Chance { @guessers.above() }
+pub fn Panel.false_alarm(self) -> Chance {
+  claim result.is_exactly(
+    ways_at_least(@design.guessing, @tasters(), @threshold()),
+    all_ways(@design.guessing, @tasters()),
+  )
+
+  @guessers.above()
+}
 
 // The chance of falling short of the threshold if too many can tell.
-pub fn Panel.miss(self) -> Chance { @noticers.at_most() }
+pub fn Panel.miss(self) -> Chance {
+  claim result.is_exactly(
+    ways_at_most(@design.noticing, @tasters(), @threshold() - 1),
+    all_ways(@design.noticing, @tasters()),
+  )
+
+  @noticers.at_most()
+}
 
 pub fn Panel.is_enough(self) -> Bool {
   claim result == meets_limits(@design, @tasters(), @threshold())

@@ -59,6 +59,10 @@ pub spec fn is_within(ways: Int, total: Int, limit: Percent) -> Bool {
 // An exact probability: `ways` of `total` equally likely cases.
 pub data Chance { ways: Integer, total: Integer }
 
+pub spec fn Chance.is_exactly(self, ways: Int, total: Int) -> Bool {
+  @ways.value() == ways and @total.value() == total
+}
+
 pub fn Chance.meets(self, limit: Percent) -> Bool {
   claim result == is_within(@ways.value(), @total.value(), limit)
 

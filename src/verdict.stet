@@ -1,5 +1,5 @@
 // What a finished tasting shows.
-import ./binomial { Tally }
+import ./binomial { Tally, all_ways, ways_at_least, ways_at_most }
 import ./design { Design }
 import ./percent { Chance }
 
@@ -31,6 +31,18 @@ pub fn weigh(design: Design, score: Score) -> Findings {
   claim result.similarity.is_enough == shows_similarity
   claim (result.verdict == :different) == shows_difference
   claim (result.verdict == :similar) == (shows_similarity and not shows_difference)
+
+  // The chance that guessers score this high.
+  claim result.difference.chance.is_exactly(
+    ways_at_least(design.guessing, score.tasters, score.right),
+    all_ways(design.guessing, score.tasters),
+  )
+
+  // The chance of a score this low if too many can tell.
+  claim result.similarity.chance.is_exactly(
+    ways_at_most(design.noticing, score.tasters, score.right),
+    all_ways(design.noticing, score.tasters),
+  )
 
   this_high = Tally.of(design.guessing, score.tasters, score.right).at_least()
   this_low = Tally.of(design.noticing, score.tasters, score.right).at_most()
