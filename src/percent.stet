@@ -10,6 +10,10 @@ type Proportion = Decimal(16)
 // The number of units in 100%.
 pub const all_units = 10_000_000_000_000_000
 
+// The units in 0.01%, and in each decimal place from that one on.
+const hundredth = all_units / 10_000
+const place_values: List<Int> = List.filled_by(max_places - 1, at => hundredth / Int(10).pow(at))
+
 // A stated percentage, which is more than 0% and at most 100%.
 pub data Percent { units: Int } where 0 < units <= all_units
 
@@ -40,15 +44,11 @@ pub fn Percent.fraction(self) -> Fraction {
   Fraction { part: @units, whole: all_units }.reduced()
 }
 
-// The number of decimal places that it takes to write this percentage.
-fn Percent.places(self) -> Int {
-  var places = max_places, rest = @units
-  while places > 0 and rest % 10 == 0 {
-    places -= 1
-    rest /= 10
-  }
+// The units in this percentage's last decimal place, when it's written to at least two.
+fn Percent.last_place(self) -> Int {
+  claim 0 < result <= hundredth and @units % result == 0
 
-  places
+  place_values.first_where(place => @units % place == 0) else panic("the last of them is 1")
 }
 
 // True if a chance of `ways` in `total` is no more than the limit.
@@ -57,7 +57,7 @@ pub spec fn is_within(ways: Int, total: Int, limit: Percent) -> Bool {
 }
 
 // An exact probability: `ways` of `total` equally likely cases.
-pub data Chance { ways: Integer, total: Integer }
+pub data Chance { ways: Integer, total: Integer } where total.sign() > 0
 
 pub spec fn Chance.is_exactly(self, ways: Int, total: Int) -> Bool {
   @ways.value() == ways and @total.value() == total
@@ -69,16 +69,38 @@ pub fn Chance.meets(self, limit: Percent) -> Bool {
   @ways.mul_int(all_units).compare(@total.mul_int(limit.units)) <= 0
 }
 
-// Writes the chance as a percentage, for showing beside its limit. It's rounded up, to at least as
-// many places as the limit has, so it looks to be within the limit exactly when it is.
-pub fn Chance.text_beside(self, limit: Percent) -> Text {
-  if @ways.is_zero() { return "0%" }
+// A chance as it's printed. One that's too small to show is printed as under some percentage.
+type Figure = zero | under(Percent) | rounded_up(Percent)
 
-  step = Int(10).pow(max_places - max(limit.places(), 2))
+// Rounds a chance up, to at least as many places as the limit that it will be shown beside.
+fn Chance.figure_beside(self, limit: Percent) -> Figure {
+  spec exact = @ways.value() * all_units
+  spec total = @total.value()
+  claim (result == :zero) == (exact == 0)
+  claim if result is :under(shown) | :rounded_up(shown) {
+    // It's never understated, and is out by less than 0.01%.
+    (shown.units - hundredth) * total < exact <= shown.units * total
+      // It looks to be within the limit exactly when it is.
+      and (shown.units <= limit.units) == is_within(@ways.value(), total, limit)
+  }
+
+  claim if result is :under(shown) { exact < shown.units * total }
+
+  if @ways.is_zero() { return :zero }
+
+  step = limit.last_place()
   division =
-    @ways.mul_int(all_units / step).div_rem_floor(@total) else panic("there are some cases")
+    @ways.mul_int(all_units).div_rem_floor(@total.mul_int(step)) else panic("there are some cases")
   whole_steps = division.quotient.to_int() else panic("a chance is at most 100%")
   steps = if division.remainder.is_zero() { whole_steps } else { whole_steps + 1 }
   rounded = Percent { units: steps * step }
-  if whole_steps == 0 { "under {rounded}" } else { "{rounded}" }
+  if whole_steps == 0 { :under(rounded) } else { :rounded_up(rounded) }
+}
+
+pub fn Chance.text_beside(self, limit: Percent) -> Text {
+  match @figure_beside(limit) {
+    :zero => "0%"
+    :under(shown) => "under {shown}"
+    :rounded_up(shown) => "{shown}"
+  }
 }

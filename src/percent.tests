@@ -24,6 +24,8 @@ expect not chance(1, 32).meets(percent("3.12499999999999%"))
 
 expect chance(1, 32).text_beside(percent("5%")) == "3.13%"
 expect chance(1, 32).text_beside(percent("3.125%")) == "3.125%"
+expect chance(1, 3).text_beside(percent("33.33333333333333%")) == "33.33333333333334%"
+expect chance(1, 10_000).text_beside(percent("5%")) == "0.01%"
 expect chance(500_001, 10_000_000).text_beside(percent("5%")) == "5.01%"
 expect chance(1, 20_000).text_beside(percent("5%")) == "under 0.01%"
 expect chance(0, 9).text_beside(percent("5%")) == "0%"
