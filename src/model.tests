@@ -40,6 +40,18 @@ pub fn is_rare(some_counts: [Integer], all_counts: [Integer], percent: Int) -> B
   total(some_counts).mul_int(100).compare(total(all_counts).mul_int(percent)) <= 0
 }
 
+// Writes a chance as a percentage that's rounded up to two places.
+pub fn figure(some_counts: [Integer], all_counts: [Integer]) -> Text {
+  division = total(some_counts).mul_int(10_000).div_rem_floor(total(all_counts))
+    else panic("some score is possible")
+  rounded_down = division.quotient.to_int() else panic("it's at most 100%")
+  is_exact = division.remainder.is_zero()
+  if rounded_down == 0 and not is_exact { return "under 0.01%" }
+
+  hundredths = rounded_down + Int(not is_exact)
+  "{hundredths / 100}.{(hundredths % 100).zero_pad(2)}%".without_trailing_zeros()
+}
+
 pub fn Question.verdict(self, tasters: Int, right: Int) -> Str {
   alike = @scores(0, tasters)
   unlike = @scores(@noticers, tasters)
