@@ -27,6 +27,16 @@ pub fn Order.text(self) -> Text {
   if @reference is some(oil) { "{oil.letter()}:{letters}" } else { letters }
 }
 
+// True if the order is a possible one for this test.
+pub spec fn Method.can_serve(self, order: Order) -> Bool {
+  cups = order.cups
+  match self {
+    :triangle => order.reference is none and cups.size == 3 and cups.has(:a) and cups.has(:b)
+    :tetrad => order.reference is none and cups.size == 4 and cups.count_of(:a) == 2
+    :duo_trio => order.reference is not none and cups.size == 2 and cups[0] != cups[1]
+  }
+}
+
 // Lists every way to fill this many cups with the two oils.
 fn pourings(cup_count: Size) -> List<List<Oil>> {
   var rows: List<List<Oil>> = [[]]
@@ -36,14 +46,24 @@ fn pourings(cup_count: Size) -> List<List<Oil>> {
 
 fn count_oil(cups: [Oil], oil: Oil) -> Int { cups.count(cup => cup == oil) }
 
-// Lists every possible serving order, once each.
-pub fn Method.orders(self) -> List<Order> {
+fn Method.list_orders(self) -> List<Order> {
   // The cups are split between the oils as evenly as their number allows.
   rows = pourings(@cup_count).filter(cups => (count_oil(cups, :a) - count_oil(cups, :b)).abs() <= 1)
   match self {
     :triangle | :tetrad => rows.map(cups => Order { reference: none, cups })
     :duo_trio => Oil.all.flat_map(oil => rows.map(cups => Order { reference: oil, cups }))
   }
+}
+
+const serving_orders: List<List<Order>> = Method.all.map(method => method.list_orders())
+
+// Lists every possible serving order, once each.
+pub fn Method.orders(self) -> List<Order> {
+  claim result.size > 0
+  claim every order: Order { result.has(order) == @can_serve(order) }
+  claim every order in result { result.count_of(order) == 1 }
+
+  serving_orders[Int(self)]
 }
 
 // Lists every answer that a taster could give, once each.
