@@ -2,6 +2,7 @@
 import ./binomial { all_ways, ways_at_least, ways_at_most, ways_exactly }
 import ./design { Design }
 import ./fraction { Fraction }
+import ./method { Answer, Method, Order }
 import ./panel { Panel }
 import ./percent { Percent, is_within }
 import ./verdict { Score, weigh }
@@ -65,6 +66,20 @@ pub proof fn scoring_follows_the_plan(panel: Panel, score: Score) {
   binomial.tail_shrinks(design.guessing, score.tasters, panel.threshold(), score.right)
   binomial.tail_shrinks(design.guessing, score.tasters, score.right, panel.threshold() - 1)
   binomial.tail_shrinks(design.noticing, score.tasters, score.right + 1, panel.threshold())
+}
+
+// Whichever cups a taster favors, they're right in the share of the orders that the odds say.
+pub proof fn no_answer_is_luckier(method: Method, answer: Answer) {
+  require method.allows(answer)
+  claim method.orders().count(order => order.is_solved_by(answer)) * method.guess().whole
+    == method.orders().size * method.guess().part
+}
+
+// Whichever order a taster is served, the share of the answers that are right is what the odds say.
+pub proof fn no_order_is_easier(method: Method, order: Order) {
+  require method.orders().has(order)
+  claim method.answers().count(answer => order.is_solved_by(answer)) * method.guess().whole
+    == method.answers().size * method.guess().part
 }
 
 proof fn false_alarms_from(design: Design, tasters: Size, low: Int) {

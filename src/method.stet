@@ -66,8 +66,14 @@ pub fn Method.orders(self) -> List<Order> {
   serving_orders[Int(self)]
 }
 
-// Lists every answer that a taster could give, once each.
-pub fn Method.answers(self) -> List<Answer> {
+// True if the answer picks as many different cups as the test asks for, from left to right.
+pub spec fn Method.allows(self, answer: [Int]) -> Bool {
+  answer.size == @pick_count
+    and every position in answer { 0 <= position < @cup_count }
+    and every at in 1..answer.size { answer[at - 1] < answer[at] }
+}
+
+fn Method.list_answers(self) -> List<Answer> {
   var answers = List<Answer>()
   for first in 0..@cup_count {
     match self {
@@ -79,8 +85,27 @@ pub fn Method.answers(self) -> List<Answer> {
   answers
 }
 
+const possible_answers: List<List<Answer>> = Method.all.map(method => method.list_answers())
+
+// Lists every answer that a taster could give, once each.
+pub fn Method.answers(self) -> List<Answer> {
+  claim every answer: Answer { result.has(answer) == @allows(answer) }
+  claim every answer in result { result.count_of(answer) == 1 }
+
+  possible_answers[Int(self)]
+}
+
+// What a right answer is, in all three tests: it picks every cup of one oil and no other cup. If
+// there's a reference, it has to be that oil.
+pub spec fn Order.is_solved_by(self, answer: [Int]) -> Bool {
+  any oil in Oil.all {
+    (@reference else oil) == oil and every at, cup in @cups { answer.has(at) == (cup == oil) }
+  }
+}
+
 pub fn Method.is_right(self, order: Order, answer: Answer) -> Bool {
   require answer.size == @pick_count, answer.all(position => 0 <= position < order.cups.size)
+  claim if @can_serve(order) and @allows(answer) { result == order.is_solved_by(answer) }
 
   picked = order.cups[answer[0]]
   match self {
