@@ -69,6 +69,10 @@ fn run_plan(design: Design, plan: Plan) {
 }
 
 fn run_orders(method: Method, serving: Serving) {
+  claim if succeeds {
+    io.printed() is some(output) and sheet.is_balanced_sheet(method, serving.tasters, output)
+  }
+
   seed = serving.seed else u64(Random.below(1_000_000_000))
   io.with_stdout(add => add(sheet.write(method, serving.tasters, seed)))
   io.print_error("""

@@ -21,9 +21,25 @@ fn Oil.letter(self) -> Str {
   if self == :a { "A" } else { "B" }
 }
 
-// Writes an order as ABA, or as A:BA if it has a reference.
+spec fn Oil.spelling(self) -> u8 {
+  if self == :a { 'A' } else { 'B' }
+}
+
+// An order is written as ABA, or as A:BA if it has a reference.
+pub spec fn Order.spelling(self) -> List<u8> {
+  letters = @cups.map(oil => oil.spelling())
+  if @reference is some(oil) { [oil.spelling(), ':'] + letters } else { letters }
+}
+
+pub proof fn spellings_differ(one: Order, other: Order) {
+  claim (one.spelling() == other.spelling()) == (one == other)
+}
+
 pub fn Order.text(self) -> Text {
+  claim result == @spelling()
+
   letters = @cups.map(oil => oil.letter()).join("")
+  prove letters == @cups.map(oil => oil.spelling())
   if @reference is some(oil) { "{oil.letter()}:{letters}" } else { letters }
 }
 

@@ -1,11 +1,14 @@
 // The serving sheet: a CSV file with a row for each taster, which says what to pour and has room
 // for the answer. Cups have random codes, so that a taster learns nothing from their labels.
 import csv
-import random
+import random { Rng }
+import system { no_limit }
 import unicode
 import ./method { Answer, Method, Order }
 import ./serving
 import ./verdict { Score }
+
+part proofs/sheet
 
 const cup_codes: List<Text> = List.filled_by(900, offset => "{100 + offset}")
 
@@ -20,19 +23,76 @@ fn columns(method: Method) -> List<Text> {
   names
 }
 
+// What a CSV reader finds in the second cell of each row, from the header down.
+pub spec fn order_column(text: [u8]) -> List<List<u8>> {
+  csv.table_of(text, ',').map(row => row.get(1) else [])
+}
+
+// True if the text is CSV that has a possible order for each taster, and wherever the tasting
+// stops, each possible order has been used as often as any other, or within one of that.
+pub spec fn is_balanced_sheet(method: Method, tasters: Int, text: [u8]) -> Bool {
+  column = order_column(text)
+  csv.is_table(text, ',', no_limit)
+    and column.size == tasters + 1
+    and column.first() == "order"
+    and every written in column[1..] {
+      any order in method.orders() { written == order.spelling() }
+    }
+    and every stop in 0..=tasters {
+      every one in method.orders() {
+        every other in method.orders() {
+          column[1..][..stop].count_of(one.spelling())
+            <= column[1..][..stop].count_of(other.spelling()) + 1
+        }
+      }
+    }
+}
+
 // The same seed always gives the same sheet.
 pub fn write(method: Method, tasters: Size, seed: u64) -> Text {
-  var rng = random.new(seed), writer = csv.Writer.for_people(',', line_ending: :lf)
-  writer.write_row(columns(method))
-  for at, order in serving.deal(method.orders(), tasters, edit rng) {
-    writer.write_cell("{at + 1}")
-    writer.write_cell(order.text())
-    for code in rng.sample(cup_codes, method.cup_count) { writer.write_cell(code) }
-    writer.write_cell("")
-    writer.end_row()
+  claim is_balanced_sheet(method, tasters, result)
+
+  var rng = random.new(seed)
+  dealt = serving.deal(method.orders(), tasters, edit rng)
+  text = write_orders(method, dealt, edit rng)
+  proof spelling_keeps_the_balance(method, dealt, text)
+  text
+}
+
+fn write_orders(method: Method, dealt: [Order], edit rng: Rng) -> Text {
+  claim csv.is_table(result, ',', no_limit)
+  claim order_column(result) == ["order"] + dealt.map(order => order.spelling())
+
+  // No cell comes from outside, so none has to be escaped for a spreadsheet.
+  var writer = csv.Writer.for_programs(',', line_ending: :lf)
+  header = columns(method)
+  writer.write_row(header)
+  spec var written: List<List<Text>> = [header]
+  proof csv.written_table_grows(writer.pending_text(), "", written, 0, writer)
+  for at, order in dealt {
+    invariant has_written(writer, written) and written.size == at + 1 and written[0] == header
+    invariant every k in 0..at {
+      written[k + 1].size == header.size and written[k + 1][1] == dealt[k].spelling()
+    }
+
+    row = serving_row(method, at + 1, order, edit rng)
+    spec before = writer.pending_text()
+    writer.write_row(row)
+    spec written = written + [row]
+    proof csv.written_table_grows(writer.pending_text(), before, written, at + 1, writer)
   }
 
+  proof csv.written_table_reads_back(writer.pending_text(), written, ',', false)
   writer.take_text()
+}
+
+fn serving_row(method: Method, taster: Int, order: Order, edit rng: Rng) -> List<Text> {
+  claim result.size == method.cup_count + 3 and result[1] == order.spelling()
+
+  var cells: List<Text> = ["{taster}", order.text()]
+  cells.append(rng.sample(cup_codes, method.cup_count))
+  cells.push("")
+  cells
 }
 
 // Says what belongs in the answer column.
