@@ -4,7 +4,8 @@ import csv
 import random { Rng }
 import system { no_limit }
 import unicode
-import ./method { Answer, Method, Order }
+import ./marking { Flaw, Row, Trial }
+import ./method { Method, Order }
 import ./serving
 import ./verdict { Score }
 
@@ -102,9 +103,6 @@ pub table answer_form(method: Method) -> Str {
   :duo_trio => "the code of the cup that matches the reference"
 }
 
-// One taster's answer, and the order that it was about.
-pub data Trial { order: Order, is_right: Bool }
-
 pub data Results { trials: List<Trial>, unanswered: Size }
 
 pub fn Results.score(self) -> Score {
@@ -136,56 +134,55 @@ fn read_rows(method: Method, text: Str) -> Results {
     fail Mistake { line: reader.line, message: "there's no column named {missing}" }
   }
 
-  orders = method.orders()
   var results = Results { trials: [], unanswered: 0 }, first_lines = Map<Text, Int>()
   while reader.next() {
-    if reader.row.all(text_in_cell => text_in_cell.is_blank()) { continue }
+    row = tidy_row(method, reader.names, reader.row) else continue
     line = reader.line
-
-    taster = unicode.name_key(cell(reader, "taster"))
-    if taster.is_empty() { fail Mistake { line, message: "the taster is blank" } }
-    if first_lines.get(taster) is some(first) {
+    if first_lines.get(row.taster) is some(first) {
       fail Mistake { line, message: "this taster is also on line {first}, and may only taste once" }
     }
 
-    first_lines[taster] = line
-
-    order_text = cell(reader, "order").upper_ascii()
-    order = orders.first_where(each => each.text() == order_text) else fail Mistake {
-      line,
-      message: "the order must be one of {orders.map(each => each.text()).join(" ")}",
+    first_lines[row.taster] = line
+    marked = row.mark(method) catch flaw {
+      fail Mistake { line, message: explain(flaw, method, row) }
     }
 
-    codes = cup_columns(method).map(name => cell(reader, name))
-    if codes.has("") or Set.of(codes).size < codes.size {
-      fail Mistake { line, message: "each cup needs a code of its own" }
+    match take marked {
+      some(trial) => results.trials.push(trial)
+      none => results.unanswered += 1
     }
-
-    written = cell(reader, "answer")
-    if written.is_empty() {
-      results.unanswered += 1
-      continue
-    }
-
-    answer = read_answer(method, codes, written) else fail Mistake {
-      line,
-      message: "the answer must be {answer_form(method)}, from {codes.join(" ")}",
-    }
-
-    results.trials.push(Trial { order, is_right: method.is_right(order, answer) })
   }
 
   results
 }
 
-fn cell(reader: csv.Reader, column: Str) -> Text {
-  unicode.trim(reader.get(column) else panic("the header has been checked"))
+// Picks out a row's cells, ignoring case and the spaces around them. It's none for an empty row.
+fn tidy_row(method: Method, names: [Text], cells: [Text]) -> Row? {
+  if cells.all(text => text.is_blank()) { return none }
+
+  answer = cell(names, cells, "answer")
+  Row {
+    taster: unicode.name_key(cell(names, cells, "taster")),
+    order: cell(names, cells, "order").upper_ascii(),
+    codes: cup_columns(method).map(name => cell(names, cells, name)),
+    picks: if answer.is_empty() {
+      []
+    } else {
+      answer.split('+').map(code => copy unicode.trim(code))
+    },
+  }
 }
 
-// Returns the positions of the cups that an answer names, if it's one that the test allows.
-fn read_answer(method: Method, codes: [Text], written: Str) -> Answer? {
-  var positions: Answer = []
-  for code in written.split('+') { positions.push(try codes.find(unicode.trim(code))) }
-  positions.sort()
-  if method.answers().has(positions) { positions } else { none }
+fn cell(names: [Text], cells: [Text], column: Str) -> Text {
+  unicode.trim(cells[names.find(column) else panic("the header has been checked")])
+}
+
+fn explain(flaw: Flaw, method: Method, row: Row) -> Text {
+  match flaw {
+    :blank_taster => "the taster is blank"
+    :unknown_order =>
+      "the order must be one of {method.orders().map(order => order.text()).join(" ")}"
+    :unclear_codes => "each cup needs a code of its own"
+    :unclear_answer => "the answer must be {answer_form(method)}, from {row.codes.join(" ")}"
+  }
 }
