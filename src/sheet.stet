@@ -4,7 +4,7 @@ import csv
 import random { Rng }
 import system { no_limit }
 import unicode
-import ./marking { Flaw, Row, Trial }
+import ./marking { Flaw, Row, Trial, has_no_repeats }
 import ./method { Method, Order }
 import ./serving
 import ./verdict { Score }
@@ -118,42 +118,120 @@ pub fn Results.is_balanced(self, method: Method) -> Bool {
 // What's wrong with a sheet, and where.
 pub data Mistake { line: Int, message: Text }
 
+// The rows of a sheet that aren't empty, read all at once. Only claims use this.
+pub fn rows_in(method: Method, text: Str) -> List<Row> {
+  table = csv.rows(text, csv.guess_separator(text))
+  header = table.first() else return []
+  names = header.map(name => unicode.name_key(name))
+  table[1..].filter_map(cells => tidy_row(method, names, cells))
+}
+
+// True if every row is clear, and no two are for the same taster.
+pub spec fn can_be_trusted(method: Method, rows: [Row]) -> Bool {
+  every row in rows { row.is_clear(method) } and has_no_repeats(rows.map(row => row.taster))
+}
+
+// True if each row is counted once: as right, as wrong or as unanswered.
+pub spec fn Results.counts(self, method: Method, rows: [Row]) -> Bool {
+  @trials.map(trial => trial.order.spelling())
+      == rows.filter(row => row.is_answered()).map(row => copy row.order.bytes)
+    and @trials.size == rows.count(row => row.is_answered())
+    and @trials.count(trial => trial.is_right) == rows.count(row => row.is_right(method))
+    and @unanswered == rows.size - @trials.size
+}
+
 // Reads a sheet that has been filled in. One mistake refuses all of it, since skipping a row or
 // guessing at it could change the conclusion.
 pub fn read(method: Method, text: Str) -> Results {
+  claim if succeeds and rows_in(method, text) returns rows {
+    can_be_trusted(method, rows) and result.counts(method, rows)
+  }
+
   read_rows(method, text) catch csv.ParseError(e) {
     fail Mistake { line: e.line, message: "{e.kind.message()}" }
   }
 }
 
 fn read_rows(method: Method, text: Str) -> Results {
+  claim if succeeds and rows_in(method, text) returns rows {
+    can_be_trusted(method, rows) and result.counts(method, rows)
+  }
+
   // A spreadsheet that's set to French or Arabic may save the sheet with semicolons.
-  var reader = csv.named_reader(text, csv.guess_separator(text))
+  separator = csv.guess_separator(text)
+  var reader = csv.named_reader(text, separator)
+  spec header = reader.names
+  spec table = csv.table_of(csv.without_bom(text, true), separator)
+  proof csv.table_splits_at_first_record(header, csv.without_bom(text, true), separator)
   reader.rename_columns(name => unicode.name_key(name))
+  prove reader.names == header.map(name => unicode.name_key(name))
   if columns(method).first_where(name => not reader.names.has(name)) is some(missing) {
     fail Mistake { line: reader.line, message: "there's no column named {missing}" }
   }
 
-  var results = Results { trials: [], unanswered: 0 }, first_lines = Map<Text, Int>()
+  var register = Register(method)
+  spec names = reader.names
+  spec var done: List<List<Text>> = []
   while reader.next() {
-    row = tidy_row(method, reader.names, reader.row) else continue
-    line = reader.line
-    if first_lines.get(row.taster) is some(first) {
-      fail Mistake { line, message: "this taster is also on line {first}, and may only taste once" }
-    }
+    invariant reader.names == names
+      and reader.separator_byte() == separator
+      and not reader.is_exact()
+    invariant done.size < table.size and csv.has_same_cells([header] + done, table[..done.size + 1])
+    invariant table[done.size + 1..] == csv.table_of(reader.remaining(), separator)
+    invariant register.method == method
+    invariant register.rows == done.filter_map(cells => tidy_row(method, names, cells))
 
-    first_lines[row.taster] = line
-    marked = row.mark(method) catch flaw {
-      fail Mistake { line, message: explain(flaw, method, row) }
-    }
-
-    match take marked {
-      some(trial) => results.trials.push(trial)
-      none => results.unanswered += 1
-    }
+    spec done = done + [reader.row]
+    if tidy_row(method, reader.names, reader.row) is some(row) { register.add(row, reader.line) }
   }
 
-  results
+  prove csv.has_same_cells([header] + done, table)
+  prove if csv.rows(text, separator) returns found { found == [header] + done }
+  prove if csv.rows(text, separator) returns found { found[0] == header and found[1..] == done }
+  prove if rows_in(method, text) returns rows { rows == register.rows }
+  register.results
+}
+
+// The rows that have been counted so far.
+type Register {
+  method: Method,
+  results: Results,
+  first_lines: Map<Text, Int>,
+  rows: ProofOnly<List<Row>>,
+}
+  claim can_be_trusted(@method, @rows)
+  claim @results.counts(@method, @rows)
+  claim @first_lines.keys() == @rows.map(row => row.taster)
+
+fn Register.new(method: Method) -> Register {
+  Register {
+    method,
+    results: Results { trials: [], unanswered: 0 },
+    first_lines: Map(),
+    rows: proof_only([]),
+  }
+}
+
+fn Register.add(edit self, row: Row, line: Int) {
+  claim succeeds
+    == (row.is_clear(@method) and every earlier in old @rows { earlier.taster != row.taster })
+  claim if succeeds { @rows == old @rows + [row] and @method == old @method }
+
+  if @first_lines.get(row.taster) is some(first) {
+    fail Mistake { line, message: "this taster is also on line {first}, and may only taste once" }
+  }
+
+  marked = row.mark(@method) catch flaw {
+    fail Mistake { line, message: explain(flaw, @method, row) }
+  }
+
+  match take marked {
+    some(trial) => @results.trials.push(trial)
+    none => @results.unanswered += 1
+  }
+
+  @first_lines[row.taster] = line
+  @rows = proof_only(@rows + [row])
 }
 
 // Picks out a row's cells, ignoring case and the spaces around them. It's none for an empty row.

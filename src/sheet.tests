@@ -51,7 +51,12 @@ test "a filled sheet scores as it was answered" (
     row[last] = respond(row[1], row[2..last], response)
   }
 
-  results = read(method, rows.map(row => row.join(",")).join("\n"))
+  text = rows.map(row => row.join(",")).join("\n")
+
+  // The claim on `read` would say nothing about a sheet that `rows_in` couldn't read.
+  expect rows_in(method, text).size == responses.size
+
+  results = read(method, text)
   answered = responses.filter(response => response != :absent)
   expect results.trials.map(trial => trial.is_right) == answered.map(response => response == :right)
   expect results.unanswered == responses.size - answered.size
@@ -63,6 +68,31 @@ test "a sheet may have been through a spreadsheet" {
     + ";;;;;;;\r\n"
     + "101+202;يوسف;ABAB;101;202;303;404;\r\n"
   expect read(:tetrad, text).score() == Score { tasters: 2, right: 1 }
+
+  codes: List<Text> = ["101", "202", "303", "404"]
+  expect rows_in(:tetrad, text) == [
+    Row { taster: "amina", order: "AABB", codes, picks: ["404", "303"] },
+    Row { taster: "يوسف", order: "ABAB", codes, picks: ["101", "202"] },
+  ]
+}
+
+test "columns are found by name, wherever they've been moved" (seed: u64) {
+  table = csv.rows(
+    """
+      taster,order,cup1,cup2,cup3,answer,notes
+      Amina,AAB,101,202,303,303,101
+      Omar, aba ,101, 202 ,303, 202 ,
+      Salma,ABB,101,202,303,202,101
+      Idris,BAB,101,202,303, ,202
+      """,
+    ',',
+  )
+  var rng = random.new(seed), moved = List.filled_by(table[0].size, at => at)
+  rng.shuffle(edit moved)
+  separator = each(",", ";", "\t", "|")
+  results = read(:triangle, table.map(row => moved.map(at => row[at]).join(separator)).join("\n"))
+  expect results.trials.map(trial => trial.is_right) == [true, true, false]
+  expect results.unanswered == 1
 }
 
 fn mistake_in(method: Method, text: Str) -> Text {
