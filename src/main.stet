@@ -107,6 +107,31 @@ fn print_findings(design: Design, score: Score) {
 }
 
 fn run_score(design: Design, answers: Answers) {
+  // What's weighed is the count that was given, or else the count of the sheet that was read.
+  claim before verdict.weigh(asked, _) { asked == design }
+  claim before verdict.weigh(_, score) {
+    if answers.sheet is none {
+      answers.tasters == score.tasters and answers.right == score.right
+    } else {
+      any io.Reader.read_all(_, _) returned bytes {
+        bytes.utf8() is some(text)
+          and if sheet.rows_in(design.method, text) returns rows {
+            sheet.can_be_trusted(design.method, rows)
+              and score.tasters == rows.count(row => row.is_answered())
+              and score.right == rows.count(row => row.is_right(design.method))
+          }
+      }
+    }
+  }
+
+  // Nothing is printed unless a count was weighed, and the report is about that count.
+  claim before Console.print(_) { verdict.weigh returned _ }
+  claim before report.describe_findings(asked, score, findings) {
+    any verdict.weigh(weighed_design, weighed_score) returned weighed {
+      (weighed_design, weighed_score, weighed) == (asked, score, findings)
+    }
+  }
+
   match (answers.sheet, answers.right, answers.tasters) {
     (some(file), none, none) => {
       results = load_sheet(design.method, file)

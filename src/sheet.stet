@@ -111,7 +111,16 @@ pub fn Results.score(self) -> Score {
 
 // False if dropouts or a sheet made by hand left some orders with more answers than others.
 pub fn Results.is_balanced(self, method: Method) -> Bool {
-  uses = method.orders().map(order => @trials.count(trial => trial.order == order))
+  claim result == serving.is_balanced(method.orders(), @trials.map(trial => trial.order))
+
+  orders = method.orders()
+  uses = orders.map(order => @trials.count(trial => trial.order == order))
+  prove every at, order in orders {
+    uses[at] == @trials.map(trial => trial.order).count_of(order)
+  } by {
+    trials_count_orders(@trials, order)
+  }
+
   uses.all(one => uses.all(other => one <= other + 1))
 }
 
