@@ -249,7 +249,7 @@ fn tidy_row(method: Method, names: [Text], cells: [Text]) -> Row? {
 
   answer = cell(names, cells, "answer")
   Row {
-    taster: unicode.name_key(cell(names, cells, "taster")),
+    taster: taster_key(cell(names, cells, "taster")),
     order: cell(names, cells, "order").upper_ascii(),
     codes: cup_columns(method).map(name => cell(names, cells, name)),
     picks: if answer.is_empty() {
@@ -258,6 +258,17 @@ fn tidy_row(method: Method, names: [Text], cells: [Text]) -> Row? {
       answer.split('+').map(code => copy unicode.trim(code))
     },
   }
+}
+
+// Two names are one taster's if they differ only in case, in how their words are spaced, or in
+// invisible characters, such as the direction marks that get pasted along with an Arabic name.
+fn taster_key(name: Str) -> Text {
+  var visible = ""
+  for char in name.chars {
+    if not unicode.is_default_ignorable(char) { visible.push_char(char) }
+  }
+
+  unicode.name_key(unicode.words(visible).join(" "))
 }
 
 fn cell(names: [Text], cells: [Text], column: Str) -> Text {

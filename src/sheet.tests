@@ -116,6 +116,29 @@ test "a row that can't be trusted is refused, with its line" {
   expect mistake_in(:triangle, text) == "3: {message}"
 }
 
+fn sheet_for(first: Str, second: Str) -> Text {
+  "taster,order,cup1,cup2,answer\n{first},A:AB,101,202,101\n{second},B:AB,303,404,404\n"
+}
+
+test "a taster can't count twice through a difference that nobody can see" {
+  (first, second) = each(
+    ("يوسف", "يوسف\u{200f}"),
+    ("7", "\u{200e} 7"),
+    ("Amina B", "Amina\u{a0}B"),
+    ("Amina B", "Amina  B"),
+    ("Zaïd", "Zai\u{308}d"),
+  )
+  expect mistake_in(:duo_trio, sheet_for(first, second))
+    == "3: this taster is also on line 2, and may only taste once"
+}
+
+expect mistake_in(:duo_trio, sheet_for("Amina", "\u{200f}")) == "3: the taster is blank"
+
+test "tasters whose names look different both count" {
+  (first, second) = each(("Amina", "Amin A"), ("Zaid", "Zaïd"), ("يوسف", "يونس"))
+  expect read(:duo_trio, sheet_for(first, second)).score() == Score { tasters: 2, right: 2 }
+}
+
 test "a tetrad's answer is two different cups" {
   answer = each("101", "101+101", "101+", "101+202+303")
   text = "taster,order,cup1,cup2,cup3,cup4,answer\n1,AABB,101,202,303,404,{answer}"
