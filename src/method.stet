@@ -74,7 +74,7 @@ fn Method.list_orders(self) -> List<Order> {
 const serving_orders: List<List<Order>> = Method.all.map(method => method.list_orders())
 
 // Lists every possible serving order, once each.
-pub fn Method.orders(self) -> List<Order> {
+pub fn Method.orders(self) -> [Order] {
   claim result.size > 0
   claim every order: Order { result.has(order) == @can_serve(order) }
   claim every order in result { result.count_of(order) == 1 }
@@ -104,7 +104,7 @@ fn Method.list_answers(self) -> List<Answer> {
 const possible_answers: List<List<Answer>> = Method.all.map(method => method.list_answers())
 
 // Lists every answer that a taster could give, once each.
-pub fn Method.answers(self) -> List<Answer> {
+pub fn Method.answers(self) -> [Answer] {
   claim every answer: Answer { result.has(answer) == @allows(answer) }
   claim every answer in result { result.count_of(answer) == 1 }
 
