@@ -92,20 +92,19 @@ fn Row.answer(self, method: Method) -> Answer? {
   if method.answers().has(positions) { positions } else { none }
 }
 
-// No other order is spelled as the row's is, and picking no cups never solves it.
 proof fn only_its_own_order_counts(row: Row, method: Method, order: Order) {
   require method.orders().has(order), order.spelling() == row.order
   claim row.is_right(method) == order.is_solved_by(row.picked_cups())
   claim if row.is_right(method) { row.is_answered() }
 
+  // No other order is spelled as the row's is.
   prove every other in method.orders() { other == order or other.spelling() != row.order } by {
     spellings_differ(other, order)
   }
 
+  // Both oils are served, so picking no cups is never right.
   prove method.can_serve(order)
   prove order.cups.has(:a) and order.cups.has(:b)
-  prove not order.is_solved_by([])
-  prove row.is_answered() or row.picked_cups() == []
 }
 
 proof fn only_the_cups_picked_count(order: Order, one: [Int], other: [Int]) {

@@ -39,7 +39,6 @@ pub fn Order.text(self) -> Text {
   claim result == @spelling()
 
   letters = @cups.map(oil => oil.letter()).join("")
-  prove letters == @cups.map(oil => oil.spelling())
   if @reference is some(oil) { "{oil.letter()}:{letters}" } else { letters }
 }
 

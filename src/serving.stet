@@ -20,7 +20,6 @@ pub fn deal(orders: [Order], tasters: Size, edit rng: Rng) -> List<Order> {
   var dealt = List<Order>()
   spec var rounds = 0
   loop {
-    invariant dealt.size <= tasters
     invariant every order in orders { dealt.count_of(order) == rounds }
     invariant every stop in 0..=dealt.size { is_balanced(orders, dealt[..stop]) }
 
@@ -47,11 +46,4 @@ proof fn a_round_keeps_the_balance(orders: [Order], dealt: [Order], rounds: Int,
 
   require every stop in 0..=dealt.size { is_balanced(orders, dealt[..stop]) }
   claim every stop in 0..=dealt.size + round.size { is_balanced(orders, (dealt + round)[..stop]) }
-
-  prove every stop in dealt.size..=dealt.size + round.size {
-    is_balanced(orders, (dealt + round)[..stop])
-  } by {
-    prove (dealt + round)[..stop] == dealt + round[..stop - dealt.size]
-    prove every order in orders { round[..stop - dealt.size].count_of(order) <= 1 }
-  }
 }

@@ -117,8 +117,6 @@ pub fn Results.is_balanced(self, method: Method) -> Bool {
   uses = orders.map(order => @trials.count(trial => trial.order == order))
   prove every at, order in orders {
     uses[at] == @trials.map(trial => trial.order).count_of(order)
-  } by {
-    trials_count_orders(@trials, order)
   }
 
   uses.all(one => uses.all(other => one <= other + 1))

@@ -34,8 +34,3 @@ proof fn spelling_keeps_the_balance(method: Method, dealt: [Order], text: [u8]) 
     spelling_keeps_counts(dealt[..stop], order)
   }
 }
-
-proof fn trials_count_orders(trials: [Trial], order: Order) {
-  claim trials.count(trial => trial.order == order)
-    == trials.map(trial => trial.order).count_of(order)
-}
