@@ -50,7 +50,12 @@ Limits is cli.Cli {
   noticers as "--pd --noticers PERCENT"
 }
 
-fn Limits.design(self, method: Method) -> Design { Design(method, @false_alarm, @miss, @noticers) }
+fn Limits.design(self, method: Method) -> Design {
+  claim result.method == method and result.noticers == @noticers
+  claim result.false_alarm == @false_alarm and result.miss == @miss
+
+  Design(method, @false_alarm, @miss, @noticers)
+}
 
 // A search that gets this far has taken a second or so, and slows down as it goes.
 const progress_interval = 20_000
@@ -62,6 +67,16 @@ fn report_progress(too_few: Int) {
 }
 
 fn run_plan(design: Design, plan: Plan) {
+  claim before report.describe_smallest_panel(proposed) {
+    proposed.design == design
+      and panel.meets_limits(design, proposed.tasters(), proposed.threshold())
+      and every fewer in 0..proposed.tasters() { panel.is_too_few(design, fewer) }
+  }
+
+  claim before report.describe_chosen_panel(chosen) {
+    chosen.design == design and plan.tasters == chosen.tasters()
+  }
+
   Console.print(match plan.tasters {
     some(tasters) => report.describe_chosen_panel(panel.of_size(design, tasters))
     none => report.describe_smallest_panel(panel.smallest(design, report_progress))
