@@ -243,6 +243,9 @@ fn Register.add(edit self, row: Row, line: Int) {
 
 // Picks out a row's cells, ignoring case and the spaces around them. It's none for an empty row.
 fn tidy_row(method: Method, names: [Text], cells: [Text]) -> Row? {
+  // The claims on `read` use this function too, so they wouldn't notice a row that it dropped.
+  claim (result is none) == every text in cells { text.is_blank() }
+
   if cells.all(text => text.is_blank()) { return none }
 
   answer = cell(names, cells, "answer")
