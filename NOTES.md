@@ -9,9 +9,10 @@
 1. I'm told that two oils are similar enough only on evidence that they are, and never just because no difference showed.
 2. I'm told that two oils differ only if guessing would do that well no more often than my limit allows.
 3. The panel size that I'm given meets both of my error limits exactly as I stated them, and no smaller panel does.
-4. Every possible serving order is used equally often, or within one of that.
+4. Every possible serving order is used equally often, or within one of that, wherever on the sheet the tasting stops.
 5. The odds of a guess are the true ones for the test, whichever cup a taster favors.
 6. Each taster's answer counts once, against the cups that they were served. An answer that can't be read is never scored as right or wrong.
+7. The chances that I'm shown are the ones that the conclusion or the plan rests on, and are never understated.
 
 ## Other rules
 - A limit is above 0%, and the two risks are below 100%. A percentage with more than 14 decimal places is refused, not rounded. So is a bare number of 1 or more, which may have lost its % sign.

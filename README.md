@@ -53,18 +53,38 @@ The exit code is 0 for any conclusion, 1 for a mistake in a sheet, and 2 for a w
 The odds assume that each taster has one trial, answers alone, and is drawn at random from the people whom you care about. Any real panel is worked out at once. The time grows with the square of the size, to about half a minute for 200,000 tasters, which is what `--noticers 1%` can take.
 
 ## What's proved
-These hold for any limits and any panel size, with no rounding.
+These hold for any limits, panel size, seed or sheet, in any run that finishes.
+
+**Conclusions and plans**
 - The conclusion for a count of right answers is the one in the table above. So "similar enough" always rests on its own evidence.
 - If nobody can tell, the chance of "different" is within `--false-alarm`. If `--noticers` or more can, the chance of "similar enough" is within `--miss`.
 - The panel that the search finds meets both limits, and no smaller one does at any threshold. That the search ends is only tested.
 - A panel that meets both limits is scored by its plan's threshold, and is never undecided if all of it answers.
-- The orders that are dealt are used equally often, or within one. Listing every possible order, and copying them to the sheet, are only tested.
-- The odds of a guess come out as in the first table.
+- The two chances that `score` works out for its report are the exact ones, and so are the two for `plan`.
+- Rounding a chance for print never lowers it, adds less than 0.01 of a percentage point, and never takes it across its limit.
+
+These proofs stop at the numbers. Writing them as digits, each in its own sentence, is only tested.
+
+**Serving orders**
+- The orders that are dealt from are every possible one for the test, once each.
+- `orders` prints valid CSV with a row for each taster, and its `order` column has the orders that were dealt, in sequence.
+- On that sheet, every possible order is used equally often, or within one. That's also true of the rows down to any point, so a tasting that goes from the top can stop early. Skipping a row can upset the balance.
+
+The tasters' numbers, the cups' codes, and that any order can come first are only tested.
+
+**Answers**
+- An answer is right exactly when it picks all the cups of one oil and no others, going by the order and codes in its own row. In a duo-trio, that has to be the reference's oil.
+- The odds of a guess are those in the first table: for a random pick on any one order, and for any favorite pick on a random order.
+- The count that `score` concludes from has each answered row of the sheet once, and leaves out those with no answer. No two of the rows are for the same taster.
+- A row that isn't empty is refused exactly when its taster is blank or repeated, its order isn't one of the test's, a code is blank or repeated, or it has an answer that doesn't name the right number of its cups. The sheet then gets no conclusion.
+- The check behind the caution about unbalanced orders is right for the rows that were answered.
+
+These proofs follow the sheet from its bytes, but take its tidying as given. So it's only tested that the separator and the columns are found, that spaces and case are ignored, that an answer is split at `+`, and which names count as the same. One person under two different names counts twice.
 
 ## What's only tested
-- Reading the percentages and the command line, and the wording and figures of what's printed.
-- Which answer is right for each order, and that favoring one position doesn't change the odds.
-- Writing and reading sheets, including that each taster counts once and that a bad row is refused.
-- That the orders stay balanced if the tasting stops early.
+Besides what's named above:
+- Reading the percentages and the command line, and opening the sheet that it names.
+- That a well-formed sheet gets as far as having its rows marked.
+- The wording of reports, cautions and refusals, the list of larger panels, and the exit codes.
 
-The tests also compare sizes and conclusions with a slow model that uses the textbook formula.
+The tests also compare sizes, conclusions and printed chances with a slow model that uses the textbook formula.
