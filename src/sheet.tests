@@ -95,6 +95,28 @@ test "columns are found by name, wherever they've been moved" (seed: u64) {
   expect results.unanswered == 1
 }
 
+const plain_header = "taster,order,cup1,cup2,answer"
+const plain_row = "1,A:AB,101,202,101"
+
+test "an empty row is skipped, wherever it is and however many cells it has" {
+  text = each(
+    "{plain_header}\n{plain_row}\n \n",
+    "{plain_header}\n,,\n{plain_row}\n",
+    ",,,,\n{plain_header}\n{plain_row}\n",
+  )
+  expect read(:duo_trio, text).score() == Score { tasters: 1, right: 1 }
+}
+
+test "what's in an added column isn't taken for the separator" {
+  text = "{plain_header},amer;piquant;fruité;vert;mûr;rance\n{plain_row},amer;vert\n"
+  expect read(:duo_trio, text).score() == Score { tasters: 1, right: 1 }
+}
+
+test "added columns may share a name" {
+  text = "{plain_header},notes,notes\n{plain_row},bitter,green\n"
+  expect read(:duo_trio, text).score() == Score { tasters: 1, right: 1 }
+}
+
 fn mistake_in(method: Method, text: Str) -> Text {
   _ = read(method, text) catch e { return "{e.line}: {e.message}" }
   "none"
