@@ -39,11 +39,7 @@ fn respond(order: Str, codes: [Text], response: Response) -> Text {
   ]
 }
 
-test "a filled sheet scores as it was answered" (
-  method: Method,
-  responses: List<Response>,
-  seed: u64,
-) {
+fn filled_rows(method: Method, responses: [Response], seed: u64) -> List<List<Text>> {
   var rows = csv.rows(write(method, responses.size, seed), ',')
   for at, response in responses {
     edit row = rows[at + 1]
@@ -51,7 +47,15 @@ test "a filled sheet scores as it was answered" (
     row[last] = respond(row[1], row[2..last], response)
   }
 
-  text = rows.map(row => row.join(",")).join("\n")
+  rows
+}
+
+test "a filled sheet scores as it was answered" (
+  method: Method,
+  responses: List<Response>,
+  seed: u64,
+) {
+  text = filled_rows(method, responses, seed).map(row => row.join(",")).join("\n")
 
   // The claim on `read` would say nothing about a sheet that `rows_in` couldn't read.
   expect rows_in(method, text).size == responses.size
@@ -115,6 +119,39 @@ test "what's in an added column isn't taken for the separator" {
 test "added columns may share a name" {
   text = "{plain_header},notes,notes\n{plain_row},bitter,green\n"
   expect read(:duo_trio, text).score() == Score { tasters: 1, right: 1 }
+}
+
+fn saved(rows: [List<Text>], separator: csv.Separator) -> Text {
+  var writer = csv.Writer.for_programs(separator)
+  for row in rows { writer.write_row(row) }
+  writer.take_text()
+}
+
+fn one_of(texts: [Str], edit rng: Rng) -> Text { texts[rng.below(texts.size)] }
+
+fn tasting_note(edit rng: Rng) -> Text {
+  word = one_of(["amer, ", "amer;", "amer|", "amer\t", "\"amer\"", "amer,\n"], edit rng)
+  word.repeat(rng.below(10))
+}
+
+test "added columns, empty rows and the separator make no difference to what's read" (
+  method: Method,
+  responses: List<Response>,
+  seed: u64,
+) {
+  plain = filled_rows(method, responses, seed)
+  var rng = random.new(seed), rows = copy plain
+  for _ in 0..rng.below(4) {
+    column = rng.below(rows[0].size + 1)
+    for edit row in rows { row.insert(column, tasting_note(edit rng)) }
+  }
+
+  for _ in 0..rng.below(4) {
+    empty = List.filled_by(rng.below(12) + 1, _ => one_of(["", " ", "\u{a0}"], edit rng))
+    rows.insert(rng.below(rows.size + 1), empty)
+  }
+
+  expect read(method, saved(rows, each(',', ';', '\t', '|'))) == read(method, saved(plain, ','))
 }
 
 fn mistake_in(method: Method, text: Str) -> Text {
