@@ -4,6 +4,7 @@ import csv
 import random { Rng }
 import system { no_limit }
 import unicode
+import ./grid { Line }
 import ./marking { Flaw, Row, Trial, has_no_repeats }
 import ./method { Method, Order }
 import ./serving
@@ -127,10 +128,11 @@ pub data Mistake { line: Int, message: Text }
 
 // The rows of a sheet that aren't empty, read all at once. Only claims use this.
 pub fn rows_in(method: Method, text: Str) -> List<Row> {
-  table = csv.rows(text, csv.guess_separator(text))
+  separator = grid.find_separator(text, columns(method))
+  table = csv.rows(text, separator).filter(cells => grid.is_filled(cells))
   header = table.first() else return []
-  names = header.map(name => unicode.name_key(name))
-  table[1..].filter_map(cells => tidy_row(method, names, cells))
+  names = grid.column_names(header)
+  table[1..].map(cells => tidy_row(method, names, cells))
 }
 
 // True if every row is clear, and no two are for the same taster.
@@ -154,49 +156,43 @@ pub fn read(method: Method, text: Str) -> Results {
     can_be_trusted(method, rows) and result.counts(method, rows)
   }
 
-  read_rows(method, text) catch csv.ParseError(e) {
+  separator = grid.find_separator(text, columns(method))
+  lines = grid.filled_lines(text, separator) catch e {
     fail Mistake { line: e.line, message: "{e.kind.message()}" }
   }
-}
 
-fn read_rows(method: Method, text: Str) -> Results {
-  claim if succeeds and rows_in(method, text) returns rows {
-    can_be_trusted(method, rows) and result.counts(method, rows)
-  }
-
-  // A spreadsheet that's set to French or Arabic may save the sheet with semicolons.
-  separator = csv.guess_separator(text)
-  var reader = csv.named_reader(text, separator)
-  spec header = reader.names
-  spec table = csv.table_of(csv.without_bom(text, true), separator)
-  proof csv.table_splits_at_first_record(header, csv.without_bom(text, true), separator)
-  reader.rename_columns(name => unicode.name_key(name))
-  prove reader.names == header.map(name => unicode.name_key(name))
-  if columns(method).first_where(name => not reader.names.has(name)) is some(missing) {
-    fail Mistake { line: reader.line, message: "there's no column named {missing}" }
-  }
+  header = lines.first() else Line { number: 1, cells: [] }
+  names = grid.column_names(header.cells)
+  check_columns(method, names, header.number)
 
   var register = Register(method)
-  spec names = reader.names
-  spec var done: List<List<Text>> = []
-  while reader.next() {
-    invariant reader.names == names
-      and reader.separator_byte() == separator
-      and not reader.is_exact()
-    invariant done.size < table.size and csv.has_same_cells([header] + done, table[..done.size + 1])
-    invariant table[done.size + 1..] == csv.table_of(reader.remaining(), separator)
+  for at, line in lines[1..] {
     invariant register.method == method
-    invariant register.rows == done.filter_map(cells => tidy_row(method, names, cells))
+    invariant register.rows == lines[1..][..at].map(done => tidy_row(method, names, done.cells))
 
-    spec done = done + [reader.row]
-    if tidy_row(method, reader.names, reader.row) is some(row) { register.add(row, reader.line) }
+    if line.cells.size != names.size {
+      fail Mistake {
+        line: line.number,
+        message: "a row has a different number of cells than the header",
+      }
+    }
+
+    register.add(tidy_row(method, names, line.cells), line.number)
   }
 
-  prove csv.has_same_cells([header] + done, table)
-  prove if csv.rows(text, separator) returns found { found == [header] + done }
-  prove if csv.rows(text, separator) returns found { found[0] == header and found[1..] == done }
   prove if rows_in(method, text) returns rows { rows == register.rows }
   register.results
+}
+
+// Each column that's read has to be there just once. The others may have any names.
+fn check_columns(method: Method, names: [Text], line: Int) {
+  for column in columns(method) {
+    match names.count(name => name == column) {
+      0 => fail Mistake { line, message: "there's no column named {column}" }
+      1 => {}
+      else => fail Mistake { line, message: "more than one column is named {column}" }
+    }
+  }
 }
 
 // The rows that have been counted so far.
@@ -241,13 +237,8 @@ fn Register.add(edit self, row: Row, line: Int) {
   @rows = proof_only(@rows + [row])
 }
 
-// Picks out a row's cells, ignoring case and the spaces around them. It's none for an empty row.
-fn tidy_row(method: Method, names: [Text], cells: [Text]) -> Row? {
-  // The claims on `read` use this function too, so they wouldn't notice a row that it dropped.
-  claim (result is none) == every text in cells { text.is_blank() }
-
-  if cells.all(text => text.is_blank()) { return none }
-
+// Picks out a row's cells, ignoring case and the spaces around them.
+fn tidy_row(method: Method, names: [Text], cells: [Text]) -> Row {
   answer = cell(names, cells, "answer")
   Row {
     taster: taster_key(cell(names, cells, "taster")),

@@ -212,6 +212,21 @@ test "a sheet is only read as the test that it's for" {
 expect mistake_in(:duo_trio, "") == "1: there's no column named taster"
 expect mistake_in(:duo_trio, "taster,order,cup1,cup2,answer\n1,A:AB,101").starts_with("2: ")
 
+test "a column that's missing or repeated is named, whatever the separator" {
+  all = columns(:tetrad)
+  column = each(all)
+  (header, message) = each(
+    (all.filter(name => name != column), "there's no column named {column}"),
+    (all + [" {column.upper_ascii()}"], "more than one column is named {column}"),
+  )
+  expect mistake_in(:tetrad, saved([["", ""], header], each(',', ';', '\t', '|'))) == "2: {message}"
+}
+
+test "a row with a cell too many is refused, since its answer may be in either" {
+  expect mistake_in(:duo_trio, "{plain_header}\n{plain_row},202")
+    == "2: a row has a different number of cells than the header"
+}
+
 test "a damaged sheet is read or refused, and never gains a taster" (position: u16, byte: u8?) {
   var bytes = copy "taster,order,cup1,cup2,answer\n1,A:AB,101,202,101\n2,B:AB,303,404,\n".bytes
   at = Int(position) % bytes.size
