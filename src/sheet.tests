@@ -175,6 +175,18 @@ test "a row that can't be trusted is refused, with its line" {
   expect mistake_in(:triangle, text) == "3: {message}"
 }
 
+test "ditto marks in the notes don't make tasters vanish" {
+  text = """
+    {plain_header},notes
+    1,A:AB,101,202,101,bitter
+    2,A:BA,101,202,202,"
+    3,B:AB,101,202,202,
+    4,B:BA,101,202,101,"
+    """
+  expect mistake_in(:duo_trio, text)
+    == "3: a quote isn't closed on this line, so another taster's row is inside its cell"
+}
+
 fn sheet_for(first: Str, second: Str) -> Text {
   "taster,order,cup1,cup2,answer\n{first},A:AB,101,202,101\n{second},B:AB,303,404,404\n"
 }
