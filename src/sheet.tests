@@ -187,6 +187,32 @@ test "ditto marks in the notes don't make tasters vanish" {
     == "3: a quote isn't closed on this line, so another taster's row is inside its cell"
 }
 
+test "wherever quotes are typed, a sheet is either refused or has all of its answers counted" (
+  method: Method,
+  responses: List<Response>,
+  seed: u64,
+) {
+  plain = filled_rows(method, responses, seed).map(row => row + [""])
+  var rng = random.new(seed), moved = List.filled_by(plain[0].size, at => at)
+  rng.shuffle(edit moved)
+  var rows = plain.map(row => moved.map(at => copy row[at]))
+  for _ in 0..=rng.below(2) {
+    (opening, closing, column) = (rng.below(rows.size), rng.below(rows.size), rng.below(moved.size))
+    rows[opening][column].insert(0, "\"")
+    rows[closing][column].add("\"")
+  }
+
+  (separator, line_end) = (one_of([",", ";", "\t", "|"], edit rng), each("\n", "\r\n"))
+  results = read(method, rows.map(row => row.join(separator)).join(line_end)) catch _ { return }
+  expect results == read(method, saved(plain, ','))
+}
+
+test "a note of several lines is accepted, even if it mentions an order" {
+  note = each("bitter, green, almond,\nartichoke, tomato, pepper", "served late,\nA:AB")
+  text = "{plain_header},notes\n{plain_row},\"{note}\"\n"
+  expect read(:duo_trio, text).score() == Score { tasters: 1, right: 1 }
+}
+
 fn sheet_for(first: Str, second: Str) -> Text {
   "taster,order,cup1,cup2,answer\n{first},A:AB,101,202,101\n{second},B:AB,303,404,404\n"
 }
