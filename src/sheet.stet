@@ -161,6 +161,7 @@ pub fn read(method: Method, text: Str) -> Results {
     fail Mistake { line: e.line, message: "{e.kind.message()}" }
   }
 
+  check_quotes(method, lines, separator)
   header = lines.first() else Line { number: 1, cells: [] }
   names = grid.column_names(header.cells)
   check_columns(method, names, header.number)
@@ -182,6 +183,27 @@ pub fn read(method: Method, text: Str) -> Results {
 
   prove if rows_in(method, text) returns rows { rows == register.rows }
   register.results
+}
+
+// To CSV, two stray quotes, such as ditto marks, make one cell of all the rows between them.
+fn check_quotes(method: Method, lines: [Line], separator: csv.Separator) {
+  for line in lines {
+    if line.cells.any(text => holds_a_row(method, text, separator)) {
+      fail Mistake {
+        line: line.number,
+        message: "a quote isn't closed on this line, so another taster's row is inside its cell",
+      }
+    }
+  }
+}
+
+// A note may have several lines too, but not a whole row's cells with a serving order among them.
+fn holds_a_row(method: Method, text: Str, separator: csv.Separator) -> Bool {
+  if not text.has('\n') { return false }
+
+  pieces = text.lines()
+    .flat_map(line => line.split(separator).map(piece => unicode.trim(piece).upper_ascii()))
+  pieces.size >= columns(method).size and method.orders().any(order => pieces.has(order.text()))
 }
 
 // Each column that's read has to be there just once. The others may have any names.

@@ -187,6 +187,8 @@ test "ditto marks in the notes don't make tasters vanish" {
     == "3: a quote isn't closed on this line, so another taster's row is inside its cell"
 }
 
+expect mistake_in(:duo_trio, sheet_for("\"", "\"")).starts_with("2: a quote isn't closed")
+
 test "wherever quotes are typed, a sheet is either refused or has all of its answers counted" (
   method: Method,
   responses: List<Response>,
