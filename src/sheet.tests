@@ -226,12 +226,25 @@ test "a taster can't count twice through a difference that nobody can see" {
     ("Amina B", "Amina\u{a0}B"),
     ("Amina B", "Amina  B"),
     ("Zaïd", "Zai\u{308}d"),
+    ("Amina", "Amina\u{7f}"),
+    ("علي", "\u{fecb}\u{fee0}\u{fef2}"),  // These are its letters' joined forms, as a PDF has them.
+    ("Safia", "Sa\u{fb01}a"),
   )
   expect mistake_in(:duo_trio, sheet_for(first, second))
     == "3: this taster is also on line 2, and may only taste once"
 }
 
 expect mistake_in(:duo_trio, sheet_for("Amina", "\u{200f}")) == "3: the taster is blank"
+
+test "two cups' codes can't differ only in what nobody can see" {
+  expect mistake_in(:duo_trio, "{plain_header}\n1,A:AB,101,101\u{200f},101")
+    == "2: each cup needs a code of its own"
+}
+
+test "a direction mark doesn't spoil a heading, an order, an answer or an empty row" {
+  text = "\u{200f}{plain_header}\n1,\u{200e}A:AB,101,202,101\u{200f}\n\u{200f},,,,\n"
+  expect read(:duo_trio, text).score() == Score { tasters: 1, right: 1 }
+}
 
 test "tasters whose names look different both count" {
   (first, second) = each(("Amina", "Amin A"), ("Zaid", "Zaïd"), ("يوسف", "يونس"))
