@@ -246,6 +246,49 @@ test "a direction mark doesn't spoil a heading, an order, an answer or an empty 
   expect read(:duo_trio, text).score() == Score { tasters: 1, right: 1 }
 }
 
+// What a sheet comes to: its results, or else why it's refused.
+type Outcome = scored(Results) | refused(Mistake)
+
+fn outcome(method: Method, rows: [List<Text>]) -> Outcome {
+  :scored(read(method, saved(rows, ',')) catch e { return :refused(e) })
+}
+
+test "an invisible character in any cell changes neither a score nor a refusal" (
+  method: Method,
+  responses: [Response; 3],
+  seed: u64,
+) {
+  var rng = random.new(seed), rows = filled_rows(method, responses, seed)
+  width = rows[0].size
+  rows.push(List.filled_by(width, _ => ""))
+
+  // A cell that's copied from above or beside may repeat a taster, a code or a heading.
+  (row, column) = (rng.below(rows.size), rng.below(width))
+  (up, left) = each((0, 0), (1, 0), (0, 1))
+  rows[row][column] = rows[max(row - up, 0)][max(column - left, 0)]
+
+  expected = outcome(method, rows)
+  unseen = one_of(
+    ["\u{0}", "\u{1f}", "\u{7f}", "\u{ad}", "\u{61c}", "\u{200b}", "\u{200f}", "\u{2067}"],
+    edit rng,
+  )
+  at = rng.below(rows[row][column].size + 1)
+  rows[row][column].insert(at, unseen)
+  expect outcome(method, rows) == expected
+}
+
+test "a taster is the same however Unicode spells their name" (letters: List<u16>) {
+  var name = "x"
+  for letter in letters {
+    // These are the ligatures, and the forms of Hebrew and Arabic letters.
+    name.push_char(Char.of(0xfb00 + u32(letter) % 0x400) else panic("it's a character"))
+  }
+
+  for spelling in [unicode.nfc(name), unicode.nfd(name), unicode.nfkc(name), unicode.nfkd(name)] {
+    expect taster_key(spelling) == taster_key(name)
+  }
+}
+
 test "tasters whose names look different both count" {
   (first, second) = each(("Amina", "Amin A"), ("Zaid", "Zaïd"), ("يوسف", "يونس"))
   expect read(:duo_trio, sheet_for(first, second)).score() == Score { tasters: 2, right: 2 }
