@@ -8,7 +8,24 @@ const separators: List<Separator> = [',', ';', '\t', '|']
 // A row's cells, and the line of the text on which they start.
 pub data Line { number: Int, cells: List<Text> }
 
-pub fn column_names(header: [Text]) -> List<Text> { header.map(name => unicode.name_key(name)) }
+// These include the direction marks that get pasted along with Arabic text.
+fn is_invisible(char: Char) -> Bool {
+  not char.is_space() and (unicode.is_default_ignorable(char) or unicode.category(char) == :control)
+}
+
+// What a person sees in a cell: its visible characters, with one space between its words.
+pub fn as_seen(cell: Str) -> Text {
+  var visible = ""
+  for char in cell.chars {
+    if not is_invisible(char) { visible.push_char(char) }
+  }
+
+  unicode.nfc(unicode.words(visible).join(" "))
+}
+
+pub fn column_names(header: [Text]) -> List<Text> {
+  header.map(name => unicode.name_key(as_seen(name)))
+}
 
 // Returns the separator that gives the header the most of the wanted columns. Counting the
 // separators themselves would be misled by those in the tasters' notes.
@@ -32,9 +49,15 @@ fn count_columns(text: Str, separator: Separator, wanted: [Text]) -> Int {
 
 pub fn is_filled(cells: [Text]) -> Bool {
   // Claims use this function too, so they wouldn't notice a row that it dropped.
-  claim result == not every text in cells { text.is_blank() }
+  claim result == not every text in cells {
+    text.chars.all(
+      char => char.is_space()
+        or unicode.is_default_ignorable(char)
+        or unicode.category(char) == :control
+    )
+  }
 
-  cells.any(text => not text.is_blank())
+  not cells.all(text => text.chars.all(char => char.is_space() or is_invisible(char)))
 }
 
 // Returns every row that isn't empty.

@@ -202,7 +202,7 @@ fn holds_a_row(method: Method, text: Str, separator: csv.Separator) -> Bool {
   if not text.has('\n') { return false }
 
   pieces = text.lines()
-    .flat_map(line => line.split(separator).map(piece => unicode.trim(piece).upper_ascii()))
+    .flat_map(line => line.split(separator).map(piece => grid.as_seen(piece).upper_ascii()))
   pieces.size >= columns(method).size and method.orders().any(order => pieces.has(order.text()))
 }
 
@@ -259,7 +259,7 @@ fn Register.add(edit self, row: Row, line: Int) {
   @rows = proof_only(@rows + [row])
 }
 
-// Picks out a row's cells, ignoring case and the spaces around them.
+// Picks out a row's cells, as a person would read them.
 fn tidy_row(method: Method, names: [Text], cells: [Text]) -> Row {
   answer = cell(names, cells, "answer")
   Row {
@@ -274,19 +274,12 @@ fn tidy_row(method: Method, names: [Text], cells: [Text]) -> Row {
   }
 }
 
-// Two names are one taster's if they differ only in case, in how their words are spaced, or in
-// invisible characters, such as the direction marks that get pasted along with an Arabic name.
-fn taster_key(name: Str) -> Text {
-  var visible = ""
-  for char in name.chars {
-    if not unicode.is_default_ignorable(char) { visible.push_char(char) }
-  }
-
-  unicode.name_key(unicode.words(visible).join(" "))
-}
+// Two names are one taster's if they differ only in case or in the forms of their letters, such as
+// the ligatures and joined Arabic letters that get pasted from a PDF.
+fn taster_key(name: Str) -> Text { unicode.name_key(grid.as_seen(unicode.nfkc(name))) }
 
 fn cell(names: [Text], cells: [Text], column: Str) -> Text {
-  unicode.trim(cells[names.find(column) else panic("the header has been checked")])
+  grid.as_seen(cells[names.find(column) else panic("the header has been checked")])
 }
 
 fn explain(flaw: Flaw, method: Method, row: Row) -> Text {
