@@ -1,5 +1,6 @@
 // Finds the rows of cells in a CSV text that a person has edited.
 import csv { Separator }
+import system { no_limit }
 import unicode
 
 // A spreadsheet that's set to French or Arabic may save the sheet with semicolons.
@@ -62,6 +63,7 @@ pub fn is_filled(cells: [Text]) -> Bool {
 
 // Returns every row that isn't empty.
 pub fn filled_lines(text: Str, separator: Separator) -> List<Line> {
+  claim succeeds == csv.is_table(csv.without_bom(text, true), separator, no_limit)
   claim if succeeds and csv.rows(text, separator) returns rows {
     result.map(line => line.cells) == rows.filter(cells => is_filled(cells))
   }
@@ -71,6 +73,9 @@ pub fn filled_lines(text: Str, separator: Separator) -> List<Line> {
   spec var done: List<List<Text>> = []
   while reader.next() {
     invariant reader.separator_byte() == separator and not reader.is_exact()
+    invariant reader.names.size == 0 and reader.max_cells == no_limit and not reader.has_failed()
+    invariant csv.is_table(reader.remaining(), separator, no_limit)
+      == csv.is_table(csv.without_bom(text, true), separator, no_limit)
     invariant done.size <= table.size and csv.has_same_cells(done, table[..done.size])
     invariant table[done.size..] == csv.table_of(reader.remaining(), separator)
     invariant lines.map(line => line.cells) == done.filter(cells => is_filled(cells))

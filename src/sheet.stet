@@ -152,6 +152,11 @@ pub spec fn Results.counts(self, method: Method, rows: [Row]) -> Bool {
 // Reads a sheet that has been filled in. One mistake refuses all of it, since skipping a row or
 // guessing at it could change the conclusion.
 pub fn read(method: Method, text: Str) -> Results {
+  // `rows_in` fails on broken CSV, so the next claim would say nothing about that.
+  claim if succeeds {
+    csv.is_table(csv.without_bom(text, true), grid.find_separator(text, columns(method)), no_limit)
+  }
+
   claim if succeeds and rows_in(method, text) returns rows {
     can_be_trusted(method, rows) and result.counts(method, rows)
   }

@@ -323,6 +323,11 @@ test "a row with a cell too many is refused, since its answer may be in either" 
     == "2: a row has a different number of cells than the header"
 }
 
+test "the rows above some broken CSV aren't scored without the rest" {
+  row = each("2,B:AB,303,404,\"404", "2,B:AB,303,404,4\"04", "2,B:AB,303,404,404\r3")
+  expect mistake_in(:duo_trio, "{plain_header}\n{plain_row}\n{row}").starts_with("3: ")
+}
+
 test "a damaged sheet is read or refused, and never gains a taster" (position: u16, byte: u8?) {
   var bytes = copy "taster,order,cup1,cup2,answer\n1,A:AB,101,202,101\n2,B:AB,303,404,\n".bytes
   at = Int(position) % bytes.size
