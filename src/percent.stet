@@ -79,7 +79,7 @@ fn Chance.figure_beside(self, limit: Percent) -> Figure {
   claim (result == :zero) == (exact == 0)
   claim if result is :under(shown) | :rounded_up(shown) {
     // It's never understated, and is out by less than 0.01%.
-    (shown.units - hundredth) * total < exact <= shown.units * total
+    (shown.units - all_units / 10_000) * total < exact <= shown.units * total
       // It looks to be within the limit exactly when it is.
       and (shown.units <= limit.units) == is_within(@ways.value(), total, limit)
   }
