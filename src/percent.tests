@@ -19,6 +19,22 @@ test "a percentage reads back as it's written" (stated: Percent) {
   expect Percent.read("{stated}") == stated
 }
 
+type Digit = Int where 0 <= it <= 9
+
+test "every digit of a limit counts, as a percentage or a proportion" (digits: [Digit; 16]) {
+  text = digits.map(digit => "{digit}").join("")
+  stated = text.to_int() else panic("they're digits")
+  expected: Fraction? = if stated == 0 {
+    none
+  } else {
+    Fraction { part: stated, whole: Int(10).pow(16) }.reduced()
+  }
+
+  for written in ["{text[..2]}.{text[2..]}%", "0.{text}"] {
+    expect Percent.read(written).map(limit => limit.fraction()) == expected
+  }
+}
+
 expect chance(1, 32).meets(percent("3.125%"))
 expect not chance(1, 32).meets(percent("3.12499999999999%"))
 

@@ -54,3 +54,22 @@ test "each chance in a plan is the model's, under its own heading" (
       is {comparison(unlike[..threshold], unlike, miss)}.
     """)
 }
+
+test "a plan's headline, threshold and larger sizes are the model's" (
+  question: Question,
+  tasters: SmallPanel,
+) {
+  text = describe_chosen_panel(panel.of_size(design_for(question), tasters))
+  expect text.contains(match question.threshold(tasters) {
+    some(threshold) => """
+      A panel of {tasters} meets both limits.
+        {threshold} or more right means different. {threshold - 1} or fewer means similar enough.
+      """
+    none => "A panel of {tasters} can't meet both limits."
+  })
+
+  larger =
+    List.filled_by(10, at => tasters + 1 + at).filter(size => question.threshold(size) is not none)
+  listed = if larger.is_empty() { "none" } else { larger.map(size => "{size}").join(", ") }
+  expect text.ends_with("up to {tasters + 10} that meet both limits: {listed}")
+}

@@ -21,6 +21,21 @@ test "a sheet has balanced orders, and different three-digit codes for each tast
   }
 }
 
+test "a taster who goes by the cups' codes does no better or worse than a guess" {
+  method = each(Method.all)
+  var rows = csv.rows(write(method, 3000, 1), ',')
+  by_last_digit = each(false, true)
+  for edit row in rows[1..] {
+    last = row.size - 1
+    codes = row[2..last].sorted_by(code => if by_last_digit { code[2] } else { code[0] })
+    row[last] = codes[..method.pick_count].join("+")
+  }
+
+  // This allows about four standard deviations.
+  right = read(method, saved(rows, ',')).score().right
+  expect (right - 3000 / method.guess().whole).abs() <= 100
+}
+
 type Response = right | wrong | absent
 
 // Answers as a taster would who knows which oil is in each cup, going by the order's letters alone.

@@ -37,6 +37,11 @@ expect_text out 'Conclusion: similar enough'
 expect_exit 1 "$PROGRAM" score duo-trio $limits sheet.csv
 expect_text err 'line 2: the order must be one of'
 
+# Output that's lost never passes for success.
+for command in "orders triangle --tasters 60" "score triangle $limits sheet.csv"; do
+  expect_exit 101 sh -c '"$0" $1 >&-' "$PROGRAM" "$command"
+done
+
 # Panels far larger than any real one.
 expect_exit 0 "$PROGRAM" plan triangle --false-alarm 5% --miss 5% --noticers 1%
 expect_text out 'The smallest panel that meets both limits is 54430.'
