@@ -343,6 +343,14 @@ test "the rows above some broken CSV aren't scored without the rest" {
   expect mistake_in(:duo_trio, "{plain_header}\n{plain_row}\n{row}").starts_with("3: ")
 }
 
+test "a sheet with any stretch wiped to zero bytes is refused, by the line where that starts" {
+  text = "{plain_header}\n{plain_row}\n2,B:AB,303,404,404\n"
+  start = each(0..text.size)
+  end = min(start + each(1, 19, text.size), text.size)
+  wiped = "{text[..start]}{"\u{0}".repeat(end - start)}{text[end..]}"
+  expect mistake_in(:duo_trio, wiped).starts_with("{text[..start].count("\n") + 1}: ")
+}
+
 test "a damaged sheet is read or refused, and never gains a taster" (position: u16, byte: u8?) {
   var bytes = copy "taster,order,cup1,cup2,answer\n1,A:AB,101,202,101\n2,B:AB,303,404,\n".bytes
   at = Int(position) % bytes.size
