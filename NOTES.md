@@ -23,7 +23,7 @@
 - Cup codes are three digits, and differ within a taster's tray. Another tray may use the same code for either oil.
 - A sheet is CSV in UTF-8, separated by commas, semicolons, tabs or bars. Empty rows are skipped, and the first other row is the header. Columns are found by name, and only added ones may share a name.
 - Every cell is read as it looks. Invisible characters are ignored, and so are the kind and number of spaces between words.
-- One bad row refuses the whole sheet, by its line. That includes a row with more or fewer cells than the header, an order from another test, and a taster who appears twice, ignoring case and the forms of letters, such as ligatures. A sheet with no answers is refused too.
+- One bad row refuses the whole sheet, by its line. That includes a row with more or fewer cells than the header, an order from another test, and a taster who appears twice, ignoring case and the forms of letters, such as ligatures. A sheet with no answers is refused too, and so is one with a zero byte, which is a sign of damage.
 - A quoted cell may have several lines. But if it holds as many cells as a row, with a serving order among them, the sheet is refused, since stray quotes have hidden a taster.
 - A taster with a blank answer is left out of the count, and the report says how many were.
 - If the answered orders aren't balanced, the sheet is still scored, with a caution.

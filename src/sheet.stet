@@ -161,6 +161,7 @@ pub fn read(method: Method, text: Str) -> Results {
     can_be_trusted(method, rows) and result.counts(method, rows)
   }
 
+  check_for_damage(text)
   separator = grid.find_separator(text, columns(method))
   lines = grid.filled_lines(text, separator) catch e {
     fail Mistake { line: e.line, message: "{e.kind.message()}" }
@@ -188,6 +189,16 @@ pub fn read(method: Method, text: Str) -> Results {
 
   prove if rows_in(method, text) returns rows { rows == register.rows }
   register.results
+}
+
+// A crash or a bad copy can leave zero bytes in place of some rows, which would then look empty.
+fn check_for_damage(text: Str) {
+  if text.cut('\u{0}') is (before, some(_)) {
+    fail Mistake {
+      line: before.count("\n") + 1,
+      message: "there's a zero byte, so the file is damaged or isn't in UTF-8",
+    }
+  }
 }
 
 // To CSV, two stray quotes, such as ditto marks, make one cell of all the rows between them.

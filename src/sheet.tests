@@ -284,7 +284,7 @@ test "an invisible character in any cell changes neither a score nor a refusal" 
 
   expected = outcome(method, rows)
   unseen = one_of(
-    ["\u{0}", "\u{1f}", "\u{7f}", "\u{ad}", "\u{61c}", "\u{200b}", "\u{200f}", "\u{2067}"],
+    ["\u{1}", "\u{1f}", "\u{7f}", "\u{ad}", "\u{61c}", "\u{200b}", "\u{200f}", "\u{2067}"],
     edit rng,
   )
   at = rng.below(rows[row][column].size + 1)
