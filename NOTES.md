@@ -4,6 +4,9 @@
 - **What if both kinds of evidence are there?** A large panel can show that the oils differ, and also that fewer people notice than the producer would mind. The spec has only three conclusions. The program says "different", which is the cautious one for a producer who asks whether anyone will notice, and adds that the difference is below the limit.
 - **How alike is "similar enough"?** The spec doesn't say, so the producer has to: `--noticers` is the share of people who could tell the oils apart that would be too many. It has no default, and nor do the two error limits.
 - **Which oil is the reference in a duo-trio test?** "Every possible serving order" is taken to mean that both oils take turns, which makes four orders.
+- **Is `1` the same taster as `01` or `١`?** Names that are written differently are two tasters, so a person who's entered both ways counts twice. The same goes for a dropped accent, a stretched Arabic letter, or a look-alike from another alphabet. Matching more loosely would catch those, but could refuse two real people.
+- **Should a panel have a largest size?** There's none. So a slip such as `--tasters 10000000` runs for hours with nothing printed, `orders` can run out of memory, and the search for `--noticers 0.01%` doesn't finish in practice. A limit would refuse those at once.
+- **Should `score` check a sheet against the one that was printed?** It trusts each row's order and codes, so that a sheet can be made by hand. It can't tell that rows were deleted, that the file was cut off between rows, or that one column was sorted alone. Asking for the seed and the panel's size would catch those.
 
 ## Rules that must always hold
 1. I'm told that two oils are similar enough only on evidence that they are, and never just because no difference showed.

@@ -70,21 +70,22 @@ These proofs stop at the numbers. Writing them as digits, each in its own senten
 - `orders` prints valid CSV with a row for each taster, and its `order` column has the orders that were dealt, in sequence.
 - On that sheet, every possible order is used equally often, or within one. That's also true of the rows down to any point, so a tasting that goes from the top can stop early. Skipping a row can upset the balance.
 
-The tasters' numbers, the cups' codes, and that any order can come first are only tested.
+The tasters' numbers, the cups' codes, that a code doesn't give its oil away, and that any order can come first are only tested.
 
 **Answers**
 - An answer is right exactly when it picks all the cups of one oil and no others, going by the order and codes in its own row. In a duo-trio, that has to be the reference's oil.
 - The odds of a guess are those in the first table: for a random pick on any one order, and for any favorite pick on a random order.
+- A sheet is only scored if all of it is valid CSV.
 - The count that `score` concludes from has each answered row of the sheet once, and leaves out those with no answer. No two of the rows are for the same taster.
-- A row that isn't empty is refused exactly when its taster is blank or repeated, its order isn't one of the test's, a code is blank or repeated, or it has an answer that doesn't name the right number of its cups. The sheet then gets no conclusion.
+- A row that gets as far as being marked is refused exactly when its taster is blank or repeated, its order isn't one of the test's, a code is blank or repeated, or it has an answer that doesn't name the right number of its cups. The sheet then gets no conclusion.
 - The check behind the caution about unbalanced orders is right for the rows that were answered.
 
-These proofs follow the sheet from its bytes, but take its tidying as given. So it's only tested that the separator and the columns are found, that spaces and case are ignored, that an answer is split at `+`, and which names count as the same. One person under two different names counts twice.
+These proofs follow the sheet from its bytes, but take its tidying as given. So it's only tested that the separator and the columns are found, that spaces, case and invisible characters are ignored, that an answer is split at `+`, and which names count as the same. One person under two different names counts twice. A row here is what CSV takes for one, so noticing rows that were lost to stray quotes or zero bytes is only tested too.
 
 ## What's only tested
 Besides what's named above:
 - Reading the percentages and the command line, and opening the sheet that it names.
-- That a well-formed sheet gets as far as having its rows marked.
+- That a well-formed sheet gets as far as having its rows marked, and that one with a missing or repeated column, or a row of the wrong length, doesn't.
 - The wording of reports, cautions and refusals, the list of larger panels, and the exit codes.
 
 The tests also compare sizes, conclusions and printed chances with a slow model that uses the textbook formula.
