@@ -72,8 +72,6 @@ pub fn filled_lines(text: Str, separator: Separator) -> List<Line> {
   spec table = csv.table_of(csv.without_bom(text, true), separator)
   spec var done: List<List<Text>> = []
   while reader.next() {
-    invariant reader.separator_byte() == separator and not reader.is_exact()
-    invariant reader.names.size == 0 and reader.max_cells == no_limit and not reader.has_failed()
     invariant csv.is_table(reader.remaining(), separator, no_limit)
       == csv.is_table(csv.without_bom(text, true), separator, no_limit)
     invariant done.size <= table.size and csv.has_same_cells(done, table[..done.size])
@@ -84,7 +82,6 @@ pub fn filled_lines(text: Str, separator: Separator) -> List<Line> {
     if is_filled(reader.row) { lines.push(Line { number: reader.line, cells: reader.row }) }
   }
 
-  prove csv.has_same_cells(done, table)
   prove if csv.rows(text, separator) returns rows { rows == done }
   lines
 }

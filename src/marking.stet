@@ -1,5 +1,5 @@
 // Whether one taster's row on a filled sheet is right, wrong, unanswered or not to be trusted.
-import ./method { Answer, Method, Order, spellings_differ }
+import ./method { Answer, Method, Order }
 
 // What a row says. `picks` are the codes in its answer, and there are none if that's blank.
 pub data Row { taster: Text, order: Text, codes: List<Text>, picks: List<Text> }
@@ -98,9 +98,7 @@ proof fn only_its_own_order_counts(row: Row, method: Method, order: Order) {
   claim if row.is_right(method) { row.is_answered() }
 
   // No other order is spelled as the row's is.
-  prove every other in method.orders() { other == order or other.spelling() != row.order } by {
-    spellings_differ(other, order)
-  }
+  prove every other in method.orders() { other == order or other.spelling() != row.order }
 
   // Both oils are served, so picking no cups is never right.
   prove method.can_serve(order)
