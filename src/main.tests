@@ -1,4 +1,5 @@
 // These tests run the real main on a simulated machine.
+import csv
 import server/scenarios { CommandResult, run_command, write_file }
 
 fn with_tool(scene: fn()) { scenarios.run(main, autostart: false, scene) }
@@ -169,5 +170,58 @@ test "score needs its answers from exactly one place" with scenarios {
       == refused("give either a sheet, or both --right and --tasters")
     expect run_command("score triangle {limits} a.csv")
       == CommandResult { exit_code: 2, stderr: "tasters: \"a.csv\": no such file or folder\n" }
+  })
+}
+
+fn printed_rows(test_name: Str, tasters: Int, seed: u64) -> List<List<Text>> {
+  csv.rows(run_command("orders {test_name} --tasters {tasters} --seed {seed}").stdout, ',')
+}
+
+fn score_rows(arguments: Str, rows: [List<Text>]) -> CommandResult {
+  run_command("score {arguments} {limits} -", input: rows.map(row => row.join(",")).join("\n"))
+}
+
+fn sort_column(edit rows: [List<Text>], column: Int) {
+  for at, cell in rows.map(row => copy row[column]).sorted() { rows[at][column] = cell }
+}
+
+fn sheet_refused(message: Str) -> CommandResult {
+  CommandResult { exit_code: 1, stderr: "tasters: {message}\n" }
+}
+
+const doubt = "or else --seed or --tasters is wrong"
+
+test "sorting the order column alone doesn't turn different into similar enough" with scenarios {
+  with_tool(() => {
+    var rows = printed_rows("triangle", 53, 7)
+    for edit row in rows[1..] {
+      order = row[1]
+      odd_cup = order.find(if order.count("A") == 1 { 'A' } else { 'B' }) else panic("it has both")
+      row[5] = row[2 + odd_cup]
+    }
+
+    arguments = "triangle --seed 7 --tasters 53"
+    expect score_rows(arguments, rows).stdout.contains("Right answers: 53 of 53\n")
+
+    sort_column(edit rows[1..], 1)
+    expect score_rows("triangle", rows).stdout.contains("Right answers: 16 of 53\n")
+    expect score_rows(arguments, rows)
+      == sheet_refused("line 3: no tray was printed with this order and these codes, {doubt}")
+  })
+}
+
+test "deleted rows are noticed" with scenarios {
+  text = """
+    taster,order,cup1,cup2,cup3,answer
+    1,AAB,885,155,195,195
+    2,BBA,463,237,588,463
+    3,ABB,758,945,893,758
+    4,BAA,506,605,332,605
+    """
+  with_tool(() => {
+    expect run_command("score triangle {limits} - --seed 7 --tasters 6", input: text)
+      == sheet_refused(
+        "the sheet is missing 2 trays, including the one printed for taster 5, {doubt}"
+      )
   })
 }
