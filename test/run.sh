@@ -37,6 +37,16 @@ expect_text out 'Conclusion: similar enough'
 expect_exit 1 "$PROGRAM" score duo-trio $limits sheet.csv
 expect_text err 'line 2: the order must be one of'
 
+# A sheet is checked by printing it again, so what a seed prints can never change.
+expect_checksum() {
+  "$PROGRAM" orders "$1" --tasters 20000 --seed 7 2> err | cksum > out
+  expect_text out "$2"
+}
+
+expect_checksum triangle 3350525711
+expect_checksum tetrad 2200416877
+expect_checksum duo-trio 2895057622
+
 # Output that's lost never passes for success.
 for command in "orders triangle --tasters 60" "score triangle $limits sheet.csv"; do
   expect_exit 101 sh -c '"$0" $1 >&-' "$PROGRAM" "$command"
