@@ -1,5 +1,6 @@
 // These tests run the real main on a simulated machine.
 import csv
+import random { Rng }
 import server/scenarios { CommandResult, run_command, write_file }
 
 fn with_tool(scene: fn()) { scenarios.run(main, autostart: false, scene) }
@@ -223,5 +224,68 @@ test "deleted rows are noticed" with scenarios {
       == sheet_refused(
         "the sheet is missing 2 trays, including the one printed for taster 5, {doubt}"
       )
+  })
+}
+
+type Slip = move_row | delete_row | copy_row | swap_cups | swap_cells | sort_a_column
+type Slips = List<Slip> where it.size <= 3
+type SmallPanel = Int where 4 <= it <= 12
+
+// A tray here is the cells of a row from its order to its last code.
+fn Slip.apply(self, edit trays: List<List<Text>>, edit rng: Rng) {
+  (row, other_row) = (rng.below(trays.size), rng.below(trays.size))
+  width = trays[0].size
+  column = rng.below(width)
+  match self {
+    :move_row => trays.swap(row, other_row)
+    :delete_row => _ = trays.remove(row)
+    :copy_row => trays.insert(other_row, copy trays[row])
+    :swap_cups => trays[row].swap(1 + rng.below(width - 2), width - 1)
+    :swap_cells => {
+      (one, other) = (copy trays[row][column], copy trays[other_row][column])
+      trays[row][column] = other
+      trays[other_row][column] = one
+    }
+    :sort_a_column => sort_column(edit trays, column)
+  }
+}
+
+test "a checked sheet gets its usual report if it has the printed trays, and otherwise none" (
+  tasters: SmallPanel,
+  seed: u64,
+  slips: Slips,
+) with scenarios {
+  test_name = each("triangle", "tetrad", "duo-trio")
+  with_tool(() => {
+    original = printed_rows(test_name, tasters, seed)
+    printed_trays = original[1..].map(row => copy row[1..row.size - 1])
+    var rng = random.new(seed), trays = copy printed_trays, rows: List<List<Text>> = [original[0]]
+    for slip in slips { slip.apply(edit trays, edit rng) }
+    for at, tray in trays {
+      picks = if at % 3 == 2 { 0 } else if test_name == "tetrad" { 2 } else { 1 }
+      rows.push(["guest {at}"] + tray + [tray[1..1 + picks].join("+")])
+    }
+
+    result = score_rows("{test_name} --seed {seed} --tasters {tasters}", rows)
+    var absent = copy printed_trays
+    for at, tray in trays {
+      position = absent.find(tray) else {
+        expect result.exit_code == 1 and result.stdout == ""
+        expect result.stderr.starts_with("tasters: line {at + 2}: ")
+        return
+      }
+
+      _ = absent.remove(position)
+    }
+
+    if absent.is_empty() {
+      expect result == CommandResult { stdout: score_rows(test_name, rows).stdout }
+    } else {
+      expect result.exit_code == 1 and result.stdout == ""
+      expect result.stderr.contains("missing {absent.size} tray")
+      expect original[1..].any(
+        row => absent.has(copy row[1..row.size - 1]) and result.stderr.contains("taster {row[0]},")
+      )
+    }
   })
 }
