@@ -6,7 +6,6 @@
 - **Which oil is the reference in a duo-trio test?** "Every possible serving order" is taken to mean that both oils take turns, which makes four orders.
 - **Is `1` the same taster as `01` or `١`?** Names that are written differently are two tasters, so a person who's entered both ways counts twice. The same goes for a dropped accent, a stretched Arabic letter, or a look-alike from another alphabet. Matching more loosely would catch those, but could refuse two real people.
 - **Should a panel have a largest size?** There's none. So a slip such as `--tasters 10000000` runs for hours with nothing printed, `orders` can run out of memory, and the search for `--noticers 0.01%` doesn't finish in practice. A limit would refuse those at once.
-- **Should `score` check a sheet against the one that was printed?** It trusts each row's order and codes, so that a sheet can be made by hand. It can't tell that rows were deleted, that the file was cut off between rows, or that one column was sorted alone. Asking for the seed and the panel's size would catch those.
 
 ## Rules that must always hold
 1. I'm told that two oils are similar enough only on evidence that they are, and never just because no difference showed.
@@ -16,6 +15,8 @@
 5. The odds of a guess are the true ones for the test, whichever cup a taster favors.
 6. Each taster's answer counts once, against the cups that they were served. An answer that can't be read is never scored as right or wrong.
 7. The chances that I'm shown are the ones that the conclusion or the plan rests on, and are never understated.
+8. When I give the seed and size, I get a conclusion only if the sheet has exactly the trays that were printed.
+9. A sheet that any version of `orders` printed, and that's properly filled in, always passes its own check. So what a seed prints can never change.
 
 ## Other rules
 - A limit is above 0%, and the two risks are below 100%. A percentage with more than 14 decimal places is refused, not rounded. So is a bare number of 1 or more, which may have lost its % sign.
@@ -28,6 +29,8 @@
 - Every cell is read as it looks. Invisible characters are ignored, and so are the kind and number of spaces between words.
 - One bad row refuses the whole sheet, by its line. That includes a row with more or fewer cells than the header, an order from another test, and a taster who appears twice, ignoring case and the forms of letters, such as ligatures. A sheet with no answers is refused too, and so is one with a zero byte, which is a sign of damage.
 - A quoted cell may have several lines. But if it holds as many cells as a row, with a serving order among them, the sheet is refused, since stray quotes have hidden a taster.
+- A checked sheet is refused by its first bad row, whether that has a wrong tray or another mistake. Missing trays are only reported if no row is bad. Either message about trays says that the seed or size may be wrong instead.
+- `--seed` or `--tasters` alone with a sheet is a wrong command line. So is `--seed` with no sheet, or `--right` with one.
 - A taster with a blank answer is left out of the count, and the report says how many were.
 - If the answered orders aren't balanced, the sheet is still scored, with a caution.
 - Output that can't be written exits with 101, or with 141 if the pipe was closed.

@@ -39,8 +39,10 @@ Under `answer`, write the code of the cup that the taster picks, or for a tetrad
 
 **3. Score the filled sheet,** or just the counts, with the same limits.
 
-    out/tasters score triangle --false-alarm 5% --miss 10% --noticers 30% sheet.csv
+    out/tasters score triangle --false-alarm 5% --miss 10% --noticers 30% sheet.csv --seed 7 --tasters 53
     out/tasters score triangle --false-alarm 5% --miss 10% --noticers 30% --right 19 --tasters 53
+
+With the `--seed` and `--tasters` that you gave `orders`, the sheet is checked against the one that was printed, which catches a deleted row or a column that was sorted alone. A tray is an order with its cups' codes, each in its own position. The sheet must have each printed tray exactly as often as it was printed, and no other. You may move whole rows. Someone who didn't taste keeps their row, with a blank answer.
 
 | Conclusion | When |
 |-|-|

@@ -1,7 +1,9 @@
 import cli
 import io
 import system
+import ./checklist { Mismatch }
 import ./design { Design, Risk }
+import ./marking { Row }
 import ./method { Method }
 import ./panel
 import ./percent { Percent }
@@ -37,8 +39,9 @@ data Serving {
 
 data Answers {
   sheet: cli.FileOrDash?,  // the sheet from `orders`, filled in, or - for standard input
-  right: Count?,           // with no sheet, how many tasters were right
-  tasters: PanelSize?,     // with no sheet, how many answered
+  right: Count?,  // with no sheet, how many tasters were right
+  tasters: PanelSize?,  // how many the sheet was printed for, or with no sheet, how many answered
+  seed: u64?,  // with --tasters, check the sheet against the one that this seed printed
 }
 
 Command is cli.Cli
@@ -99,15 +102,32 @@ fn run_orders(method: Method, serving: Serving) {
 // Why a run stopped, and its exit code: 1 for a mistake in a sheet, or 2 if it couldn't be opened.
 data Refusal { exit_code: u8, message: Text }
 
-fn load_sheet(method: Method, file: cli.FileOrDash) -> sheet.Results {
+fn explain(mismatch: Mismatch) -> Text {
+  problem = match mismatch {
+    :unprinted(line) => "line {line}: no tray was printed with this order and these codes"
+    :once_too_often(line) => "line {line}: this tray is on the sheet more often than it was printed"
+    :missing(1, taster) => "the sheet is missing 1 tray, which was printed for taster {taster}"
+    :missing(count, taster) =>
+      "the sheet is missing {count} trays, including the one printed for taster {taster}"
+  }
+
+  "{problem}, or else --seed or --tasters is wrong"
+}
+
+fn load_sheet(method: Method, file: cli.FileOrDash, take printed: List<Row>?) -> sheet.Results {
   bytes = io.reader_or_stdin(file.path()).read_all() catch e {
     fail Refusal { exit_code: 2, message: "{e}" }
   }
 
   text = bytes.utf8()
     else fail Refusal { exit_code: 1, message: "the sheet must be saved as CSV in UTF-8" }
-  results = sheet.read(method, text) catch mistake {
-    fail Refusal { exit_code: 1, message: "line {mistake.line}: {mistake.message}" }
+  results = sheet.read(method, text, printed) catch e {
+    message = match e {
+      sheet.Mistake(mistake) => "line {mistake.line}: {mistake.message}"
+      Mismatch(mismatch) => explain(mismatch)
+    }
+
+    fail Refusal { exit_code: 1, message }
   }
 
   if results.trials.is_empty() {
@@ -148,12 +168,19 @@ fn run_score(design: Design, answers: Answers) {
   }
 
   match (answers.sheet, answers.right, answers.tasters) {
-    (some(file), none, none) => {
-      results = load_sheet(design.method, file)
+    (some(file), none, _) => {
+      printed = match (answers.tasters, answers.seed) {
+        (some(tasters), some(seed)) => some(sheet.printed_rows(design.method, tasters, seed))
+        (none, none) => none
+        else => fail cli.invalid("tasters", "to check a sheet, give both --seed and --tasters")
+      }
+
+      results = load_sheet(design.method, file, printed)
       print_findings(design, results.score())
       for caution in report.cautions(design.method, results) { Console.print("\n{caution}") }
     }
     (none, some(right), some(tasters)) => {
+      if answers.seed is not none { fail cli.invalid("tasters", "--seed needs a sheet to check") }
       if right > tasters {
         fail cli.invalid("tasters", "--right is more than --tasters")
       }

@@ -167,7 +167,7 @@ test "a sheet that can't be scored gives no conclusion" with scenarios {
 
 test "score needs its answers from exactly one place" with scenarios {
   with_tool(() => {
-    expect run_command("score triangle {limits} {each("", "--right 3", "a.csv --tasters 9")}")
+    expect run_command("score triangle {limits} {each("", "--right 3", "a.csv --right 3")}")
       == refused("give either a sheet, or both --right and --tasters")
     expect run_command("score triangle {limits} a.csv")
       == CommandResult { exit_code: 2, stderr: "tasters: \"a.csv\": no such file or folder\n" }
@@ -287,5 +287,79 @@ test "a checked sheet gets its usual report if it has the printed trays, and oth
         row => absent.has(copy row[1..row.size - 1]) and result.stderr.contains("taster {row[0]},")
       )
     }
+  })
+}
+
+test "a check needs a sheet, a seed and a size, and no count" with scenarios {
+  (arguments, message) = each(
+    ("a.csv --tasters 9", "to check a sheet, give both --seed and --tasters"),
+    ("a.csv --seed 7", "to check a sheet, give both --seed and --tasters"),
+    ("--right 3 --tasters 9 --seed 7", "--seed needs a sheet to check"),
+    ("--tasters 9 --seed 7", "give either a sheet, or both --right and --tasters"),
+    ("a.csv --right 3 --tasters 9", "give either a sheet, or both --right and --tasters"),
+    ("a.csv --right 3 --tasters 9 --seed 7", "give either a sheet, or both --right and --tasters"),
+  )
+  with_tool(() => {
+    expect run_command("score triangle {limits} {arguments}") == refused(message)
+  })
+}
+
+test "a checked sheet may have moved rows, names, notes and a taster who didn't come"
+    with scenarios {
+  text = """
+    notes;taster;order;cup1;cup2;cup3;cup4;answer
+    ;Khadija;ABAB;136;631;259;533;136+259
+    ;Amina;AABB;587;758;945;893;587+758
+    ;Nadia;ABBA;926;482;420;720;
+    ;Salma;ABBA;240;221;255;687;240+221
+    ;Driss;BABA;178;224;841;986;178+841
+    ;Youssef;BBAA;506;605;332;521;506+605
+    ;Omar;BAAB;700;353;775;218;700+218
+    """
+  with_tool(() => {
+    write_file("sheet.csv", text)
+    expect run_command("score tetrad {limits} sheet.csv --seed 7 --tasters 7") == printed("""
+      Tetrad test: sort four cups into two pairs. A guess is right 1 time in 3.
+      Right answers: 5 of 6
+
+      Evidence of a difference: yes
+        If nobody could tell, the chance of 5 or more right
+        would be 1.79%, which is within your limit of 5%.
+      Evidence of similarity: no
+        If 30% of people could tell, the chance of 5 or fewer right
+        would be 97.7%, which is over your limit of 10%.
+
+      Conclusion: different
+        Some people can tell the oils apart.
+
+      Left out: 1 taster with no answer.
+        That's only fair if they didn't taste. Anyone who tasted has to answer, even by guessing.
+      """)
+  })
+}
+
+test "a checked sheet is refused by its first bad row, of whichever kind" with scenarios {
+  (rows, message) = each(
+    (
+      "3,A:AB,193,463,193\n4,A:BA,885,155,155",
+      "line 5: this tray is on the sheet more often than it was printed, {doubt}",
+    ),
+    (
+      "3,B:AB,193,463,\n3,A:AB,193,463,193",
+      "line 4: no tray was printed with this order and these codes, {doubt}",
+    ),
+    (
+      "2,B:AB,193,463,\n3,B:AB,193,463,193",
+      "line 4: this taster is also on line 3, and may only taste once",
+    ),
+    (
+      "3, a:ab ,193\u{200f}, 463,",
+      "the sheet is missing 1 tray, which was printed for taster 4, {doubt}",
+    ),
+  )
+  text = "{header}1,B:BA,982,991,982\n2,A:BA,885,155,155\n{rows}\n"
+  with_tool(() => {
+    expect run_command("score duo-trio {limits} - --seed 7 --tasters 4", input: text)
+      == sheet_refused(message)
   })
 }

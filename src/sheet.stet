@@ -4,6 +4,7 @@ import csv
 import random { Rng }
 import system { no_limit }
 import unicode
+import ./checklist { Checklist }
 import ./grid { Line }
 import ./marking { Flaw, Row, Trial, has_no_repeats }
 import ./method { Method, Order }
@@ -126,13 +127,18 @@ pub fn Results.is_balanced(self, method: Method) -> Bool {
 // What's wrong with a sheet, and where.
 pub data Mistake { line: Int, message: Text }
 
-// The rows of a sheet that aren't empty, read all at once. Only claims use this.
+// The rows of a sheet that aren't empty, read all at once and not checked.
 pub fn rows_in(method: Method, text: Str) -> List<Row> {
   separator = grid.find_separator(text, columns(method))
   table = csv.rows(text, separator).filter(cells => grid.is_filled(cells))
   header = table.first() else return []
   names = grid.column_names(header)
   table[1..].map(cells => tidy_row(method, names, cells))
+}
+
+// The rows that `write` prints, read just as those of a filled sheet are.
+pub fn printed_rows(method: Method, tasters: Size, seed: u64) -> List<Row> {
+  rows_in(method, write(method, tasters, seed)) catch _ { panic("a printed sheet is valid CSV") }
 }
 
 // True if every row is clear, and no two are for the same taster.
@@ -150,8 +156,9 @@ pub spec fn Results.counts(self, method: Method, rows: [Row]) -> Bool {
 }
 
 // Reads a sheet that has been filled in. One mistake refuses all of it, since skipping a row or
-// guessing at it could change the conclusion.
-pub fn read(method: Method, text: Str) -> Results {
+// guessing at it could change the conclusion. If the rows that were printed are given, the sheet
+// must have just their trays.
+pub fn read(method: Method, text: Str, take printed: List<Row>? = none) -> Results {
   // `rows_in` fails on broken CSV, so the next claim would say nothing about that.
   claim if succeeds {
     csv.is_table(csv.without_bom(text, true), grid.find_separator(text, columns(method)), no_limit)
@@ -172,7 +179,7 @@ pub fn read(method: Method, text: Str) -> Results {
   names = grid.column_names(header.cells)
   check_columns(method, names, header.number)
 
-  var register = Register(method)
+  var register = Register(method), to_find = printed.map(rows => Checklist(rows))
   for at, line in lines[1..] {
     invariant register.method == method
     invariant register.rows == lines[1..][..at].map(done => tidy_row(method, names, done.cells))
@@ -184,8 +191,12 @@ pub fn read(method: Method, text: Str) -> Results {
       }
     }
 
-    register.add(tidy_row(method, names, line.cells), line.number)
+    row = tidy_row(method, names, line.cells)
+    register.add(row, line.number)
+    if edit to_find is some(trays) { trays.tick(row, line.number) }
   }
+
+  if to_find is some(trays) { trays.finish(taster => register.first_lines.has(taster)) }
 
   prove if rows_in(method, text) returns rows { rows == register.rows }
   register.results

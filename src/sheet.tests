@@ -170,7 +170,7 @@ test "added columns, empty rows and the separator make no difference to what's r
 }
 
 fn mistake_in(method: Method, text: Str) -> Text {
-  _ = read(method, text) catch e { return "{e.line}: {e.message}" }
+  _ = read(method, text) catch Mistake(e) { return "{e.line}: {e.message}" }
   "none"
 }
 
@@ -265,7 +265,7 @@ test "a direction mark doesn't spoil a heading, an order, an answer or an empty 
 type Outcome = scored(Results) | refused(Mistake)
 
 fn outcome(method: Method, rows: [List<Text>]) -> Outcome {
-  :scored(read(method, saved(rows, ',')) catch e { return :refused(e) })
+  :scored(read(method, saved(rows, ',')) catch Mistake(e) { return :refused(e) })
 }
 
 test "an invisible character in any cell changes neither a score nor a refusal" (
@@ -357,4 +357,15 @@ test "a damaged sheet is read or refused, and never gains a taster" (position: u
   if byte is some(damage) { bytes[at] = damage } else { bytes.truncate(at) }
   results = read(:duo_trio, bytes.utf8_lossy()) catch _ { return }
   expect results.trials.size + results.unanswered <= 2
+}
+
+test "a tray that was printed twice has to be there twice" {
+  twice = "{plain_header}\n{plain_row}\n2,A:AB,101,202,\n"
+  printed = rows_in(:duo_trio, twice)
+  expect read(:duo_trio, twice, printed).score() == Score { tasters: 1, right: 1 }
+  expect read(:duo_trio, "{twice}3,A:AB,101,202,", printed) fails :once_too_often(4)
+
+  (kept, gone) = each(("1", "2"), ("2", "1"), ("Amina", "1"))
+  expect read(:duo_trio, "{plain_header}\n{kept},A:AB,101,202,", printed) fails :missing(1, taster)
+    and taster == gone
 }
