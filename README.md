@@ -33,7 +33,7 @@ This takes 53 tasters, and 24 or more right means different. A larger panel isn'
 
     out/tasters orders triangle --tasters 53 --seed 7 > sheet.csv
 
-Leave out `--seed` for a new sheet each time. A row such as `1,AAB,885,155,195,` says to serve taster 1 oil A in cups 885 and 155, and then oil B in cup 195. In a duo-trio, `A:BA` has A as the reference, and then B and A in the coded cups.
+Keep the seed and the size for step 3. Leave out `--seed` for a new sheet each time, and `orders` tells you the seed that it chose. A row such as `1,AAB,885,155,195,` says to serve taster 1 oil A in cups 885 and 155, and then oil B in cup 195. In a duo-trio, `A:BA` has A as the reference, and then B and A in the coded cups.
 
 Under `answer`, write the code of the cup that the taster picks, or for a tetrad the codes of either pair, as in `885+155`. Everyone who tastes has to answer, even by guessing. You may replace the tasters' numbers with names, and add columns.
 
@@ -43,6 +43,8 @@ Under `answer`, write the code of the cup that the taster picks, or for a tetrad
     out/tasters score triangle --false-alarm 5% --miss 10% --noticers 30% --right 19 --tasters 53
 
 With the `--seed` and `--tasters` that you gave `orders`, the sheet is checked against the one that was printed, which catches a deleted row or a column that was sorted alone. A tray is an order with its cups' codes, each in its own position. The sheet must have each printed tray exactly as often as it was printed, and no other. You may move whole rows. Someone who didn't taste keeps their row, with a blank answer.
+
+For a sheet that was made by hand, leave out both options. Its rows are then taken on trust, and standard error says that it wasn't checked.
 
 | Conclusion | When |
 |-|-|

@@ -95,6 +95,7 @@ fn run_orders(method: Method, serving: Serving) {
   io.with_stdout(add => add(sheet.write(method, serving.tasters, seed)))
   io.print_error("""
     Keep this sheet from the tasters. To print it again, use --seed {seed}.
+    Keep both values for score, which checks the sheet with them: --seed {seed} --tasters {serving.tasters}
     Under "answer", write {sheet.answer_form(method)}.
     """)
 }
@@ -137,6 +138,11 @@ fn load_sheet(method: Method, file: cli.FileOrDash, take printed: List<Row>?) ->
   results
 }
 
+const unchecked_notice = """
+  This sheet wasn't checked against the one that was printed.
+  To check it, add the --seed and --tasters that it was printed with.
+  """
+
 fn print_findings(design: Design, score: Score) {
   Console.print(report.describe_findings(design, score, verdict.weigh(design, score)))
 }
@@ -178,6 +184,7 @@ fn run_score(design: Design, answers: Answers) {
       results = load_sheet(design.method, file, printed)
       print_findings(design, results.score())
       for caution in report.cautions(design.method, results) { Console.print("\n{caution}") }
+      if answers.seed is none { io.print_error(unchecked_notice) }
     }
     (none, some(right), some(tasters)) => {
       if answers.seed is not none { fail cli.invalid("tasters", "--seed needs a sheet to check") }

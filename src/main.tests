@@ -117,6 +117,9 @@ test "orders prints a sheet, and says how to fill it in" with scenarios {
 
       """
     expect result.stderr.contains("write the code of the cup that matches the reference.")
+    expect result.stderr.contains(
+      "Keep both values for score, which checks the sheet with them: --seed 7 --tasters 5\n"
+    )
   })
 }
 
@@ -138,8 +141,10 @@ test "a sheet, from a file or a pipe, scores just as its counts do" with scenari
     write_file("sheet.csv", text)
     counted = run_command("score duo-trio {limits} --right 2 --tasters 3")
     expect counted.exit_code == 0
-    expect run_command("score duo-trio {limits} sheet.csv") == counted
-    expect run_command("score duo-trio {limits} -", input: text) == counted
+    expect counted.stderr == ""
+    unchecked = CommandResult { ..counted, stderr: "{unchecked_notice}\n" }
+    expect run_command("score duo-trio {limits} sheet.csv") == unchecked
+    expect run_command("score duo-trio {limits} -", input: text) == unchecked
   })
 }
 
@@ -211,16 +216,41 @@ test "sorting the order column alone doesn't turn different into similar enough"
   })
 }
 
-test "deleted rows are noticed" with scenarios {
-  text = """
-    taster,order,cup1,cup2,cup3,answer
-    1,AAB,885,155,195,195
-    2,BBA,463,237,588,463
-    3,ABB,758,945,893,758
-    4,BAA,506,605,332,605
-    """
+const four_of_six = """
+  taster,order,cup1,cup2,cup3,answer
+  1,AAB,885,155,195,195
+  2,BBA,463,237,588,463
+  3,ABB,758,945,893,758
+  4,BAA,506,605,332,605
+  """
+
+test "with no seed or size, a sheet is scored, and is said to be unchecked" with scenarios {
   with_tool(() => {
-    expect run_command("score triangle {limits} - --seed 7 --tasters 6", input: text)
+    result = run_command("score triangle {limits} -", input: four_of_six)
+    expect result.exit_code == 0
+    expect result.stdout == """
+      Triangle test: pick the odd cup from three. A guess is right 1 time in 3.
+      Right answers: 2 of 4
+
+      Evidence of a difference: no
+        If nobody could tell, the chance of 2 or more right
+        would be 40.75%, which is over your limit of 5%.
+      Evidence of similarity: no
+        If 30% of people could tell, the chance of 2 or fewer right
+        would be 63.6%, which is over your limit of 10%.
+
+      Conclusion: undecided
+        No difference was shown, but that doesn't show that the oils are alike.
+
+      """
+    expect result.stderr.contains("wasn't checked")
+    expect result.stderr.contains("--seed and --tasters")
+  })
+}
+
+test "deleted rows are noticed" with scenarios {
+  with_tool(() => {
+    expect run_command("score triangle {limits} - --seed 7 --tasters 6", input: four_of_six)
       == sheet_refused(
         "the sheet is missing 2 trays, including the one printed for taster 5, {doubt}"
       )

@@ -30,9 +30,11 @@ limits='--false-alarm 5% --miss 10% --noticers 30%'
 expect_exit 0 "$PROGRAM" plan triangle $limits --tasters 60
 expect_text out 'A panel of 60 meets both limits.'
 "$PROGRAM" orders triangle --tasters 60 2> err | awk -F, -v OFS=, 'NR > 1 { $6 = $3 } 1' > sheet.csv
-expect_exit 0 "$PROGRAM" score triangle $limits sheet.csv
+check=$(sed -n 's/^Keep both values.*: //p' err)
+expect_exit 0 "$PROGRAM" score triangle $limits sheet.csv $check
 expect_text out 'Right answers: 20 of 60'
 expect_text out 'Conclusion: similar enough'
+[ ! -s err ] || { echo "the sheet should have been checked: $(cat err)"; exit 1; }
 
 expect_exit 1 "$PROGRAM" score duo-trio $limits sheet.csv
 expect_text err 'line 2: the order must be one of'
