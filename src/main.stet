@@ -91,6 +91,10 @@ fn run_orders(method: Method, serving: Serving) {
     io.printed() is some(output) and sheet.is_balanced_sheet(method, serving.tasters, output)
   }
 
+  claim if succeeds and serving.seed is some(given) {
+    if sheet.write(method, serving.tasters, given) returns text { io.printed() == text }
+  }
+
   seed = serving.seed else u64(Random.below(1_000_000_000))
   io.with_stdout(add => add(sheet.write(method, serving.tasters, seed)))
   io.print_error("""
@@ -162,6 +166,24 @@ fn run_score(design: Design, answers: Answers) {
               and score.right == rows.count(row => row.is_right(design.method))
           }
       }
+    }
+  }
+
+  // Given a seed or a size, a sheet is only weighed if it has the trays that `orders` prints.
+  claim before verdict.weigh(_, _) {
+    if answers.sheet is not none and (answers.seed is not none or answers.tasters is not none) {
+      answers.seed is some(seed)
+        and answers.tasters is some(tasters)
+        and any io.Reader.read_all(_, _) returned bytes {
+          bytes.utf8() is some(text)
+            and if sheet.rows_in(design.method, text) returns rows
+                and sheet.rows_in(
+                  design.method,
+                  sheet.write(design.method, tasters, seed),
+                ) returns printed {
+                  checklist.has_printed_trays(rows, printed)
+                }
+        }
     }
   }
 

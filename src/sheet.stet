@@ -4,7 +4,7 @@ import csv
 import random { Rng }
 import system { no_limit }
 import unicode
-import ./checklist { Checklist }
+import ./checklist { Checklist, Mismatch, has_printed_trays }
 import ./grid { Line }
 import ./marking { Flaw, Row, Trial, has_no_repeats }
 import ./method { Method, Order }
@@ -168,6 +168,11 @@ pub fn read(method: Method, text: Str, take printed: List<Row>? = none) -> Resul
     can_be_trusted(method, rows) and result.counts(method, rows)
   }
 
+  // A sheet is scored only if it has the printed trays, and then it's never refused over them.
+  claim if printed is some(original) and rows_in(method, text) returns rows {
+    if has_printed_trays(rows, original) { never (fails Mismatch) } else { fails }
+  }
+
   check_for_damage(text)
   separator = grid.find_separator(text, columns(method))
   lines = grid.filled_lines(text, separator) catch e {
@@ -180,9 +185,13 @@ pub fn read(method: Method, text: Str, take printed: List<Row>? = none) -> Resul
   check_columns(method, names, header.number)
 
   var register = Register(method), to_find = printed.map(rows => Checklist(rows))
+  spec all_rows = lines[1..].map(line => tidy_row(method, names, line.cells))
+  prove if rows_in(method, text) returns rows { rows == all_rows }
   for at, line in lines[1..] {
     invariant register.method == method
     invariant register.rows == lines[1..][..at].map(done => tidy_row(method, names, done.cells))
+    invariant to_find?.printed == printed
+    invariant if to_find is some(trays) { trays.ticked == register.rows }
 
     if line.cells.size != names.size {
       fail Mistake {
@@ -193,7 +202,11 @@ pub fn read(method: Method, text: Str, take printed: List<Row>? = none) -> Resul
 
     row = tidy_row(method, names, line.cells)
     register.add(row, line.number)
-    if edit to_find is some(trays) { trays.tick(row, line.number) }
+    if edit to_find is some(trays) {
+      prove register.rows == all_rows[..at + 1]
+      proof checklist.first_rows_fit(all_rows, at + 1, trays.printed)
+      trays.tick(row, line.number)
+    }
   }
 
   if to_find is some(trays) { trays.finish(taster => register.first_lines.has(taster)) }
