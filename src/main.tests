@@ -393,3 +393,40 @@ test "a checked sheet is refused by its first bad row, of whichever kind" with s
       == sheet_refused(message)
   })
 }
+
+const bad_size = "--tasters: must be at least 1, and at most 20000"
+
+test "no command takes a panel of more than 20000" with scenarios {
+  command = each(
+    "orders triangle --seed 7",
+    "plan triangle {limits}",
+    "score triangle {limits} --right 19",
+    "score triangle {limits} a.csv --seed 7",
+  )
+  tasters = each("20001", "10000000", "100000000000", "100000000000000000000")
+  with_tool(() => {
+    expect run_command("{command} --tasters {tasters}") == refused(bad_size)
+  })
+}
+
+test "a search that finds no panel gives up, and suggests looser limits" with scenarios {
+  with_tool(() => {
+    expect run_command("plan triangle --false-alarm 5% --miss 10% --noticers 0.3%")
+      == CommandResult {
+        exit_code: 2,
+        stderr: "tasters: no panel of up to 20000 meets both limits, so try looser ones: "
+          + "a larger --noticers, --false-alarm or --miss\n",
+      }
+  })
+}
+
+test "a sheet of more than 20000 tasters is refused, even if few of them answered" with scenarios {
+  var text = "{header}1,A:AB,101,202,101\n"
+  for taster in 2..=20_001 { text.add("{taster},A:AB,101,202,\n") }
+  with_tool(() => {
+    expect run_command(
+      "score duo-trio {limits} - {each("", "--seed 7 --tasters 20000")}",
+      input: text,
+    ) == sheet_refused("line 20002: a sheet can't have more than 20000 tasters")
+  })
+}
