@@ -11,6 +11,10 @@ import ./report
 import ./sheet
 import ./verdict { Score }
 
+// Whatever is typed or read, no larger panel is ever scored or served. Panel's claims cover plans.
+claim before verdict.weigh(_, score) { score.tasters <= 20_000 }
+claim before sheet.write(_, tasters, _) { tasters <= 20_000 }
+
 // Plans and scores tastings that ask whether two oils can be told apart.
 // TEST is triangle, tetrad or duo-trio.
 type Command =

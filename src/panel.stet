@@ -19,6 +19,7 @@ pub spec fn is_too_few(design: Design, tasters: Int) -> Bool {
 // A number of tasters, with the highest score from them that doesn't show a difference. That score
 // is tallied both for guessers and for a public in which too many can tell.
 pub type Panel { pub readonly design: Design, guessers: Tally, noticers: Tally }
+  claim @guessers.tasters <= 20_000
   claim @guessers.odds == @design.guessing and @noticers.odds == @design.noticing
   claim @guessers.tasters == @noticers.tasters and @guessers.right == @noticers.right
   claim not @design.shows_difference(@guessers.tasters, @guessers.right)
@@ -95,6 +96,7 @@ pub fn of_size(design: Design, tasters: Int) -> Panel {
 // Finds the smallest panel that meets both error limits. It has to try every size, since thresholds
 // are whole numbers, and so a panel can fail where a smaller one succeeds.
 pub fn smallest(design: Design, on_too_few: fn(Int)) -> Panel {
+  claim terminates
   claim result.design == design
   claim meets_limits(design, result.tasters(), result.threshold())
   claim every fewer in 0..result.tasters() { is_too_few(design, fewer) }
