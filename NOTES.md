@@ -5,7 +5,7 @@
 - **How alike is "similar enough"?** The spec doesn't say, so the producer has to: `--noticers` is the share of people who could tell the oils apart that would be too many. It has no default, and nor do the two error limits.
 - **Which oil is the reference in a duo-trio test?** "Every possible serving order" is taken to mean that both oils take turns, which makes four orders.
 - **Is `1` the same taster as `01` or `١`?** Names that are written differently are two tasters, so a person who's entered both ways counts twice. The same goes for a dropped accent, a stretched Arabic letter, or a look-alike from another alphabet. Matching more loosely would catch those, but could refuse two real people.
-- **Should a panel have a largest size?** There's none. So a slip such as `--tasters 10000000` runs for hours with nothing printed, `orders` can run out of memory, and the search for `--noticers 0.01%` doesn't finish in practice. A limit would refuse those at once.
+- **Should an old sheet of more than 20000 tasters still be scored?** A sheet that `orders` printed has to pass its own check, but earlier versions could print one that's larger than the largest panel. It's refused, like any other of that size.
 
 ## Rules that must always hold
 1. I'm told that two oils are similar enough only on evidence that they are, and never just because no difference showed.
@@ -16,14 +16,16 @@
 6. Each taster's answer counts once, against the cups that they were served. An answer that can't be read is never scored as right or wrong.
 7. The chances that I'm shown are the ones that the conclusion or the plan rests on, and are never understated.
 8. When I give the seed and size, I get a conclusion only if the sheet has exactly the trays that were printed.
-9. A sheet that any version of `orders` printed, and that's properly filled in, always passes its own check. So what a seed prints can never change.
+9. A sheet that any version of `orders` printed for up to 20000 tasters, and that's properly filled in, always passes its own check. So what a seed prints can never change.
+10. Every search ends, and I'm told that no panel will do only if none up to 20000 does.
 
 ## Other rules
 - A limit is above 0%, and the two risks are below 100%. A percentage with more than 14 decimal places is refused, not rounded. So is a bare number of 1 or more, which may have lost its % sign.
 - A chance that equals its limit is within it.
 - A chance is printed rounded up, to two decimal places or as many as its limit has, so it never looks to be on the wrong side of the limit.
 - An option that's given twice is refused.
-- There's no limit on the size of a panel. A long search says so on standard error, every 20,000 tasters.
+- A sheet with more than 20000 rows of tasters, answered or not, is refused before any of them is looked at.
+- The list of larger sizes stops at 20000, and a plan for 20000 has none.
 - Cup codes are three digits, and differ within a taster's tray. Another tray may use the same code for either oil.
 - A sheet is CSV in UTF-8, separated by commas, semicolons, tabs or bars. Empty rows are skipped, and the first other row is the header. Columns are found by name, and only added ones may share a name.
 - Every cell is read as it looks. Invisible characters are ignored, and so are the kind and number of spaces between words.

@@ -52,9 +52,11 @@ For a sheet that was made by hand, leave out both options. Its rows are then tak
 | similar enough | It isn't different, and if `--noticers` could tell, a panel would score this low no more often than `--miss` |
 | undecided | Neither. This doesn't mean that the oils are alike |
 
-The exit code is 0 for any conclusion, 1 for a mistake in a sheet, and 2 for a wrong command line or a file that can't be read.
+The exit code is 0 for any conclusion, 1 for a mistake in a sheet, and 2 for a wrong command line, a file that can't be read, or limits that no panel meets.
 
-The odds assume that each taster has one trial, answers alone, and is drawn at random from the people whom you care about. Any real panel is worked out at once. The time grows with the square of the size, to about half a minute for 200,000 tasters, which is what `--noticers 1%` can take.
+The odds assume that each taster has one trial, answers alone, and is drawn at random from the people whom you care about.
+
+The largest panel is 20000, which takes a second or two at most. A larger `--tasters` or sheet is refused, and if no panel of up to 20000 meets your limits, `plan` asks for looser ones.
 
 ## What's proved
 These hold for any limits, panel size, seed or sheet, in any run that finishes.
@@ -62,7 +64,9 @@ These hold for any limits, panel size, seed or sheet, in any run that finishes.
 **Conclusions and plans**
 - The conclusion for a count of right answers is the one in the table above. So "similar enough" always rests on its own evidence.
 - If nobody can tell, the chance of "different" is within `--false-alarm`. If `--noticers` or more can, the chance of "similar enough" is within `--miss`.
-- The panel that the search finds meets both limits, and no smaller one does at any threshold. That the search ends is only tested.
+- The panel that the search finds meets both limits, and no smaller one does at any threshold.
+- The search always ends, and gives up exactly when no panel of up to 20000 meets both limits.
+- No panel of more than 20000 is planned, served or scored.
 - A panel that meets both limits is scored by its plan's threshold, and is never undecided if all of it answers.
 - The two chances that `score` works out for its report are the exact ones, and so are the two for `plan`.
 - Rounding a chance for print never lowers it, adds less than 0.01 of a percentage point, and never takes it across its limit.

@@ -5,7 +5,7 @@ import ./checklist { Mismatch }
 import ./design { Design, Risk }
 import ./marking { Row }
 import ./method { Method }
-import ./panel
+import ./panel { max_tasters }
 import ./percent { Percent }
 import ./report
 import ./sheet
@@ -30,7 +30,7 @@ data Limits {
 }
 
 type Count = Int where it >= 0, "can't be negative"
-type PanelSize = Int where 1 <= it <= Size.largest(), "must be at least 1, and not too large"
+type PanelSize = Int where 1 <= it <= max_tasters
 
 data Plan {
   tasters: PanelSize?,  // check a panel of this size, in place of finding the smallest
@@ -64,14 +64,9 @@ fn Limits.design(self, method: Method) -> Design {
   Design(method, @false_alarm, @miss, @noticers)
 }
 
-// A search that gets this far has taken a second or so, and slows down as it goes.
-const progress_interval = 20_000
-
-fn report_progress(too_few: Int) {
-  if too_few > 0 and too_few % progress_interval == 0 {
-    Log.line("tasters: still searching, as it takes more than {too_few} tasters")
-  }
-}
+// Why a run stopped, and its exit code: 1 for a mistake in a sheet, or 2 for a sheet that couldn't
+// be opened or limits that no panel meets.
+data Refusal { exit_code: u8, message: Text }
 
 fn run_plan(design: Design, plan: Plan) {
   claim before report.describe_smallest_panel(proposed) {
@@ -84,9 +79,21 @@ fn run_plan(design: Design, plan: Plan) {
     chosen.design == design and plan.tasters == chosen.tasters()
   }
 
+  claim if fails {
+    every size in 0..=20_000 { panel.is_too_few(design, size) }
+  }
+
   Console.print(match plan.tasters {
     some(tasters) => report.describe_chosen_panel(panel.of_size(design, tasters))
-    none => report.describe_smallest_panel(panel.smallest(design, report_progress))
+    none => {
+      smallest = panel.smallest(design) else fail Refusal {
+        exit_code: 2,
+        message: "no panel of up to {max_tasters} meets both limits, so try looser ones: "
+          + "a larger --noticers, --false-alarm or --miss",
+      }
+
+      report.describe_smallest_panel(smallest)
+    }
   })
 }
 
@@ -107,9 +114,6 @@ fn run_orders(method: Method, serving: Serving) {
     Under "answer", write {sheet.answer_form(method)}.
     """)
 }
-
-// Why a run stopped, and its exit code: 1 for a mistake in a sheet, or 2 if it couldn't be opened.
-data Refusal { exit_code: u8, message: Text }
 
 fn explain(mismatch: Mismatch) -> Text {
   problem = match mismatch {
@@ -224,8 +228,20 @@ fn run_score(design: Design, answers: Answers) {
   }
 }
 
+fn read_command() -> Command {
+  cli.read<Command>("tasters", reject_repeats: true) catch e {
+    // This isn't PanelSize's own message, since a number that's too large for an Int never gets
+    // there.
+    if e.reason == :invalid and e.name == "--tasters" {
+      fail cli.invalid("tasters", "--tasters: must be at least 1, and at most {max_tasters}")
+    }
+
+    fail e
+  }
+}
+
 fn run() {
-  match cli.read<Command>("tasters", reject_repeats: true) {
+  match read_command() {
     :odds(method) => Console.print(report.describe_odds(method))
     :plan(method, limits, plan) => run_plan(limits.design(method), plan)
     :orders(method, serving) => run_orders(method, serving)

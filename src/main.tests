@@ -12,6 +12,7 @@ fn refused(message: Str) -> CommandResult {
 }
 
 const limits = "--false-alarm 5% --miss 10% --noticers 30%"
+const bad_size = "--tasters: must be at least 1, and at most 20000"
 
 test "odds shows where the odds of a guess come from" with scenarios {
   with_tool(() => {
@@ -60,8 +61,7 @@ test "score refuses counts and limits that make no sense" with scenarios {
   with_tool(() => {
     expect run_command("score triangle {limits} --right 5 --tasters 4")
       == refused("--right is more than --tasters")
-    expect run_command("score triangle {limits} --right 0 --tasters 0")
-      == refused("--tasters: must be at least 1, and not too large")
+    expect run_command("score triangle {limits} --right 0 --tasters 0") == refused(bad_size)
     expect run_command("score triangle --alpha 100% --beta 0.1 --pd 0.3 --right 1 --tasters 2")
       == refused("--false-alarm: must be below 100%")
     expect run_command("score triangle --alpha 5% --pd 30% --right 1 --tasters 2")
@@ -394,8 +394,6 @@ test "a checked sheet is refused by its first bad row, of whichever kind" with s
   })
 }
 
-const bad_size = "--tasters: must be at least 1, and at most 20000"
-
 test "no command takes a panel of more than 20000" with scenarios {
   command = each(
     "orders triangle --seed 7",
@@ -428,5 +426,24 @@ test "a sheet of more than 20000 tasters is refused, even if few of them answere
       "score duo-trio {limits} - {each("", "--seed 7 --tasters 20000")}",
       input: text,
     ) == sheet_refused("line 20002: a sheet can't have more than 20000 tasters")
+  })
+}
+
+test "the list of larger sizes stops at 20000" with scenarios {
+  with_tool(() => {
+    expect run_command("plan triangle {limits} --tasters 19997") == printed("""
+      Triangle test: pick the odd cup from three. A guess is right 1 time in 3.
+
+      A panel of 19997 meets both limits.
+        6776 or more right means different. 6775 or fewer means similar enough.
+        If nobody can tell, the chance of a false alarm
+        is 4.99%, which is within your limit of 5%.
+        If 30% of people can tell, the chance of missing it
+        is under 0.01%, which is within your limit of 10%.
+
+      Larger sizes up to 20000 that meet both limits: 19998, 19999, 20000
+      """)
+    expect run_command("plan triangle {limits} --tasters 20000").stdout
+      .ends_with("is under 0.01%, which is within your limit of 10%.\n")
   })
 }

@@ -3,6 +3,8 @@ import ./binomial { Tally, all_ways, ways_at_least, ways_at_most }
 import ./design { Design }
 import ./percent { Chance, is_within }
 
+pub const max_tasters = 20_000
+
 // True if calling the oils different from `threshold` right answers up meets both error limits.
 pub spec fn meets_limits(design: Design, tasters: Int, threshold: Int) -> Bool {
   false_alarms = ways_at_least(design.guessing, tasters, threshold)
@@ -66,6 +68,7 @@ fn Panel.empty(design: Design) -> Panel {
 
 // Returns the panel with one more taster, which raises the threshold by one or not at all.
 pub fn Panel.grown(self) -> Panel {
+  require @tasters() < max_tasters
   claim result.design == @design and result.tasters() == @tasters() + 1
 
   proof one_more_taster(@design, @tasters(), @guessers.right)
@@ -80,7 +83,7 @@ pub fn Panel.grown(self) -> Panel {
 }
 
 pub fn of_size(design: Design, tasters: Int) -> Panel {
-  require tasters >= 0
+  require 0 <= tasters <= max_tasters
   claim result.design == design and result.tasters() == tasters
 
   var panel = Panel.empty(design)
@@ -93,20 +96,25 @@ pub fn of_size(design: Design, tasters: Int) -> Panel {
   panel
 }
 
-// Finds the smallest panel that meets both error limits. It has to try every size, since thresholds
-// are whole numbers, and so a panel can fail where a smaller one succeeds.
-pub fn smallest(design: Design, on_too_few: fn(Int)) -> Panel {
+// Finds the smallest panel that meets both error limits, if any does. It has to try every size,
+// since thresholds are whole numbers, and so a panel can fail where a smaller one succeeds.
+pub fn smallest(design: Design) -> Panel? {
   claim terminates
-  claim result.design == design
-  claim meets_limits(design, result.tasters(), result.threshold())
-  claim every fewer in 0..result.tasters() { is_too_few(design, fewer) }
+  claim (result is none) == every size in 0..=20_000 { is_too_few(design, size) }
+  claim if result is some(found) {
+    found.design == design
+      and meets_limits(design, found.tasters(), found.threshold())
+      and every fewer in 0..found.tasters() { is_too_few(design, fewer) }
+  }
 
   var panel = Panel.empty(design)
   while not panel.is_enough() {
+    decreases max_tasters - panel.tasters()
+
     // Every size that has been passed over was too few.
     invariant every fewer in 0..panel.tasters() { is_too_few(design, fewer) }
 
-    on_too_few(panel.tasters())
+    if panel.tasters() == max_tasters { return none }
     panel = panel.grown()
   }
 

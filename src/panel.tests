@@ -3,7 +3,7 @@ import ./samples { design_for, stated }
 import ./method { Method }
 
 fn smallest_size(design: Design) -> Int {
-  smallest(design, _ => {}).tasters()
+  (smallest(design) else panic("some panel will do")).tasters()
 }
 
 test "each size is enough when the model says so, with the same threshold" (question: Question) {

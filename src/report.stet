@@ -1,7 +1,7 @@
 // Puts results into words.
 import ./design { Design }
 import ./method { Method }
-import ./panel { Panel }
+import ./panel { Panel, max_tasters }
 import ./percent { Chance, Percent }
 import ./sheet { Results }
 import ./verdict { Evidence, Findings, Score }
@@ -97,7 +97,7 @@ fn describe_thresholds(panel: Panel) -> Text {
 // Says which of the next few sizes would also do, since adding a taster can break a limit.
 fn describe_larger_panels(panel: Panel) -> Text {
   var larger = panel, sizes = List<Text>()
-  for _ in 0..larger_sizes_shown {
+  for _ in 0..min(larger_sizes_shown, max_tasters - panel.tasters()) {
     larger = larger.grown()
     if larger.is_enough() { sizes.push("{larger.tasters()}") }
   }
@@ -108,7 +108,7 @@ fn describe_larger_panels(panel: Panel) -> Text {
 
 fn describe_panel(panel: Panel, headline: Str) -> Text {
   design = panel.design
-  """
+  text = """
     {introduce(design.method)}
 
     {headline}
@@ -117,9 +117,8 @@ fn describe_panel(panel: Panel, headline: Str) -> Text {
       is {compare(panel.false_alarm(), design.false_alarm)}.
       If {design.noticers} of people can tell, the chance of missing it
       is {compare(panel.miss(), design.miss)}.
-
-    {describe_larger_panels(panel)}
     """
+  if panel.tasters() == max_tasters { text } else { "{text}\n\n{describe_larger_panels(panel)}" }
 }
 
 pub fn describe_smallest_panel(panel: Panel) -> Text {

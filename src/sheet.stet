@@ -8,6 +8,7 @@ import ./checklist { Checklist, Mismatch, has_printed_trays }
 import ./grid { Line }
 import ./marking { Flaw, Row, Trial, has_no_repeats }
 import ./method { Method, Order }
+import ./panel { max_tasters }
 import ./serving
 import ./verdict { Score }
 
@@ -168,6 +169,8 @@ pub fn read(method: Method, text: Str, take printed: List<Row>? = none) -> Resul
     can_be_trusted(method, rows) and result.counts(method, rows)
   }
 
+  claim if succeeds { result.trials.size + result.unanswered <= 20_000 }
+
   // A sheet is scored only if it has the printed trays, and then it's never refused over them.
   claim if printed is some(original) and rows_in(method, text) returns rows {
     if has_printed_trays(rows, original) { never (fails Mismatch) } else { fails }
@@ -183,6 +186,12 @@ pub fn read(method: Method, text: Str, take printed: List<Row>? = none) -> Resul
   header = lines.first() else Line { number: 1, cells: [] }
   names = grid.column_names(header.cells)
   check_columns(method, names, header.number)
+  if lines[1..].get(max_tasters) is some(extra) {
+    fail Mistake {
+      line: extra.number,
+      message: "a sheet can't have more than {max_tasters} tasters",
+    }
+  }
 
   var register = Register(method), to_find = printed.map(rows => Checklist(rows))
   spec all_rows = lines[1..].map(line => tidy_row(method, names, line.cells))

@@ -54,12 +54,24 @@ for command in "orders triangle --tasters 60" "score triangle $limits sheet.csv"
   expect_exit 101 sh -c '"$0" $1 >&-' "$PROGRAM" "$command"
 done
 
-# Panels far larger than any real one.
-expect_exit 0 "$PROGRAM" plan triangle --false-alarm 5% --miss 5% --noticers 1%
-expect_text out 'The smallest panel that meets both limits is 54430.'
-expect_text err 'still searching'
+# The search tries the largest panel, and no more. The second of these would take 20001.
+expect_exit 0 "$PROGRAM" plan triangle --false-alarm 5% --miss 0.981% --noticers 2%
+expect_text out 'The smallest panel that meets both limits is 20000.'
+expect_exit 2 "$PROGRAM" plan triangle --false-alarm 1% --miss 4.917% --noticers 2%
+expect_text err 'no panel of up to 20000'
 
-"$PROGRAM" orders tetrad --tasters 30000 2> err |
-  awk -F, -v OFS=, 'NR > 1 { $7 = $3 "+" $4 } 1' > sheet.csv
-expect_exit 0 "$PROGRAM" score tetrad $limits sheet.csv
-expect_text out 'Right answers: 10000 of 30000'
+# These limits have the longest numbers, and so the slowest search.
+expect_exit 2 "$PROGRAM" plan triangle --false-alarm 5% --miss 5% --noticers 0.00000000000001%
+expect_text err 'no panel of up to 20000'
+
+# The largest sheets pass their own check, even upside down. A duo-trio's has some trays twice.
+expect_passes() {
+  "$PROGRAM" orders "$1" --tasters 20000 --seed 7 2> err > printed.csv
+  { head -n 1 printed.csv; sed 1d printed.csv | sort -rn | awk -F, -v OFS=, "{ $2 } 1"; } > sheet.csv
+  expect_exit 0 "$PROGRAM" score "$1" $limits sheet.csv --seed 7 --tasters 20000
+  expect_text out "Right answers: $3 of 20000"
+}
+
+expect_passes triangle '$6 = $3' 6668
+expect_passes tetrad '$7 = $3 "+" $4' 6666
+expect_passes duo-trio '$5 = $3' 10000
