@@ -1,10 +1,6 @@
 # Notes
 
 ## Open questions about the spec
-- **What if both kinds of evidence are there?** A large panel can show that the oils differ, and also that fewer people notice than the producer would mind. The spec has only three conclusions. The program says "different", which is the cautious one for a producer who asks whether anyone will notice, and adds that the difference is below the limit.
-- **How alike is "similar enough"?** The spec doesn't say, so the producer has to: `--noticers` is the share of people who could tell the oils apart that would be too many. It has no default, and nor do the two error limits.
-- **Which oil is the reference in a duo-trio test?** "Every possible serving order" is taken to mean that both oils take turns, which makes four orders.
-- **Is `1` the same taster as `01` or `١`?** Names that are written differently are two tasters, so a person who's entered both ways counts twice. The same goes for a dropped accent, a stretched Arabic letter, or a look-alike from another alphabet. Matching more loosely would catch those, but could refuse two real people.
 - **Should an old sheet of more than 20000 tasters still be scored?** A sheet that `orders` printed has to pass its own check, but earlier versions could print one that's larger than the largest panel. It's refused, like any other of that size.
 
 ## Rules that must always hold
@@ -20,6 +16,9 @@
 10. Every search ends, and I'm told that no panel will do only if none up to 20000 does.
 
 ## Other rules
+- Evidence of both kinds gives "different", which is the cautious answer, with a remark that fewer people notice than the limit.
+- None of the three limits has a default.
+- Both oils take turns as the duo-trio's reference, which makes four orders.
 - A limit is above 0%, and the two risks are below 100%. A percentage with more than 14 decimal places is refused, not rounded. So is a bare number of 1 or more, which may have lost its % sign.
 - A chance that equals its limit is within it.
 - A chance is printed rounded up, to two decimal places or as many as its limit has, so it never looks to be on the wrong side of the limit.

@@ -35,7 +35,7 @@ This takes 53 tasters, and 24 or more right means different. A larger panel isn'
 
 Keep the seed and the size for step 3. Leave out `--seed` for a new sheet each time, and `orders` tells you the seed that it chose. A row such as `1,AAB,885,155,195,` says to serve taster 1 oil A in cups 885 and 155, and then oil B in cup 195. In a duo-trio, `A:BA` has A as the reference, and then B and A in the coded cups.
 
-Under `answer`, write the code of the cup that the taster picks, or for a tetrad the codes of either pair, as in `885+155`. Everyone who tastes has to answer, even by guessing. You may replace the tasters' numbers with names, and add columns.
+Under `answer`, write the code of the cup that the taster picks, or for a tetrad the codes of either pair, as in `885+155`. Everyone who tastes has to answer, even by guessing. You may replace the tasters' numbers with names, and add columns. Write each taster one way only: `1`, `01` and `١` are three tasters, and a name with a dropped accent is another one too.
 
 **3. Score the filled sheet,** or just the counts, with the same limits.
 

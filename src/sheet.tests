@@ -305,7 +305,14 @@ test "a taster is the same however Unicode spells their name" (letters: List<u16
 }
 
 test "tasters whose names look different both count" {
-  (first, second) = each(("Amina", "Amin A"), ("Zaid", "Zaïd"), ("يوسف", "يونس"))
+  (first, second) = each(
+    ("Amina", "Amin A"),
+    ("Zaid", "Zaïd"),
+    ("يوسف", "يونس"),
+    ("1", "01"),
+    ("1", "١"),
+    ("01", "١"),
+  )
   expect read(:duo_trio, sheet_for(first, second)).score() == Score { tasters: 2, right: 2 }
 }
 
