@@ -78,6 +78,4 @@ pub fn Checklist.finish(self, is_on_sheet: fn(Str) -> Bool) {
 pub proof fn first_rows_fit(rows: [Row], count: Int, printed: [Row]) {
   require 0 <= count <= rows.size
   claim if has_printed_trays(rows, printed) { has_only_printed_trays(rows[..count], printed) }
-
-  prove trays_in(rows) == trays_in(rows[..count]) + trays_in(rows[count..])
 }
