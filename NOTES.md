@@ -30,7 +30,7 @@
 - Every cell is read as it looks. Invisible characters are ignored, and so are the kind and number of spaces between words.
 - One bad row refuses the whole sheet, by its line. That includes a row with more or fewer cells than the header, an order from another test, and a taster who appears twice, ignoring case and the forms of letters, such as ligatures. A sheet with no answers is refused too, and so is one with a zero byte, which is a sign of damage.
 - A quoted cell may have several lines. But if it holds as many cells as a row, with a serving order among them, the sheet is refused, since stray quotes have hidden a taster.
-- A checked sheet is refused by its first bad row, whether that has a wrong tray or another mistake. Missing trays are only reported if no row is bad. Either message about trays says that the seed or size may be wrong instead.
+- A checked sheet is refused by its first bad row, whether that has a wrong tray or another mistake. Missing trays are only reported if no row is bad. Each message about trays says that the seed or size may be wrong instead.
 - `--seed` or `--tasters` alone with a sheet is a wrong command line. So is `--seed` with no sheet, or `--right` with one.
 - A taster with a blank answer is left out of the count, and the report says how many were.
 - If the answered orders aren't balanced, the sheet is still scored, with a caution.

@@ -85,7 +85,7 @@ The tasters' numbers, the cups' codes, that a code doesn't give its oil away, an
 - The odds of a guess are those in the first table: for a random pick on any one order, and for any favorite pick on a random order.
 - A sheet is only scored if all of it is valid CSV.
 - The count that `score` concludes from has each answered row of the sheet once, and leaves out those with no answer. No two of the rows are for the same taster.
-- A row that gets as far as being marked is refused exactly when its taster is blank or repeated, its order isn't one of the test's, a code is blank or repeated, or it has an answer that doesn't name the right number of its cups. The sheet then gets no conclusion.
+- Apart from the check of its tray, a row that gets as far as being marked is refused exactly when its taster is blank or repeated, its order isn't one of the test's, a code is blank or repeated, or it has an answer that doesn't name the right number of its cups. The sheet then gets no conclusion.
 - Given a seed and a size, `score` concludes only if the sheet has each tray exactly as often as `orders` prints it for them, and no other. A sheet that does is never refused over its trays.
 - The check behind the caution about unbalanced orders is right for the rows that were answered.
 
@@ -96,6 +96,7 @@ Besides what's named above:
 - Reading the percentages and the command line, and opening the sheet that it names.
 - That a well-formed sheet gets as far as having its rows marked, and that one with a missing or repeated column, or a row of the wrong length, doesn't.
 - That a seed prints the same sheet as it did in earlier versions.
+- That a printed sheet which is properly filled in still has the printed trays, and so passes its check.
 - The line, the count and the taster that a failed check names.
 - The wording of reports, cautions and refusals, the list of larger panels, and the exit codes.
 

@@ -230,8 +230,7 @@ fn run_score(design: Design, answers: Answers) {
 
 fn read_command() -> Command {
   cli.read<Command>("tasters", reject_repeats: true) catch e {
-    // This isn't PanelSize's own message, since a number that's too large for an Int never gets
-    // there.
+    // A message on PanelSize would miss a number that's too large even for an Int.
     if e.reason == :invalid and e.name == "--tasters" {
       fail cli.invalid("tasters", "--tasters: must be at least 1, and at most {max_tasters}")
     }
