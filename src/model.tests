@@ -36,6 +36,33 @@ pub fn Question.scores(self, noticers: Int, tasters: Int) -> List<Integer> {
   distribution(noticers * choices + (100 - noticers), 100 * choices, tasters)
 }
 
+type FewTrays = Int where 0 <= it <= 5
+
+// How many trays each taster answered.
+pub type SmallTasting = List<FewTrays> where it.size <= 7
+
+// The chance of each total score, if a taster who can tell gets all of their trays right.
+pub fn Question.totals(self, noticers: Int, trays: [Size]) -> List<Integer> {
+  choices = if @method == :duo_trio { 2 } else { 3 }
+  var totals: List<Integer> = [Integer.from_int(1)]
+  for count in trays {
+    guessing = distribution(1, choices, count)
+    var own = guessing.map(ways => ways.mul_int(100 - noticers))
+    own[count] = own[count].add(total(guessing).mul_int(noticers))
+
+    var combined = List.filled(totals.size + count, Integer.from_int(0))
+    for so_far, ways in totals {
+      for right, own_ways in own {
+        combined[so_far + right] = combined[so_far + right].add(ways.mul(own_ways))
+      }
+    }
+
+    totals = combined
+  }
+
+  totals
+}
+
 pub fn is_rare(some_counts: [Integer], all_counts: [Integer], percent: Int) -> Bool {
   total(some_counts).mul_int(100).compare(total(all_counts).mul_int(percent)) <= 0
 }
