@@ -1,27 +1,43 @@
 // The question that a tasting asks, and what counts as evidence for each answer.
 import ./binomial { all_ways, ways_at_least, ways_at_most }
+import ./crowd { Crowd }
 import ./fraction { Fraction }
 import ./method { Method }
 import ./percent { Percent, all_units, is_within }
 
 pub type Risk = Percent where it.units < all_units, "must be below 100%"
 
+pub const max_rounds = 25
+
+// How many trays each taster is served.
+pub type Rounds = Int where 1 <= it <= max_rounds
+
 // A test and the producer's limits.
 pub type Design {
   pub readonly method: Method,
+  pub readonly rounds: Rounds,
   pub readonly false_alarm: Risk,   // The limit on calling the oils different when nobody can tell.
   pub readonly miss: Risk,          // The limit on not doing so when `noticers` can.
   pub readonly noticers: Percent,   // The share of people who can tell that would be too many.
   pub readonly guessing: Fraction,  // The odds of a right answer if nobody can tell.
   pub readonly noticing: Fraction,  // The odds of a right answer if `noticers` can.
+  pub readonly crowd: Crowd,        // The same, in the form that tasters with several trays need.
 }
   claim @guessing == @method.guess()
+  claim @crowd.guess == @guessing
+  claim @crowd.share.part * all_units == @noticers.units * @crowd.share.whole
   // A wrong answer takes someone who doesn't notice, and who then guesses wrong.
   claim (@noticing.whole - @noticing.part) * all_units * @guessing.whole
     == (all_units - @noticers.units) * (@guessing.whole - @guessing.part) * @noticing.whole
 
-pub fn Design.new(method: Method, false_alarm: Risk, miss: Risk, noticers: Percent) -> Design {
-  claim result.method == method and result.noticers == noticers
+pub fn Design.new(
+  method: Method,
+  false_alarm: Risk,
+  miss: Risk,
+  noticers: Percent,
+  rounds: Rounds,
+) -> Design {
+  claim result.method == method and result.noticers == noticers and result.rounds == rounds
   claim result.false_alarm == false_alarm and result.miss == miss
 
   guessing = method.guess()
@@ -31,7 +47,13 @@ pub fn Design.new(method: Method, false_alarm: Risk, miss: Risk, noticers: Perce
     whole: share.whole * guessing.whole,
   }
 
-  Design { method, false_alarm, miss, noticers, guessing, noticing }
+  crowd = Crowd { share, guess: guessing }
+  Design { method, rounds, false_alarm, miss, noticers, guessing, noticing, crowd }
+}
+
+// How many trays each taster has, if none is left out.
+pub spec fn Design.trays_each(self, tasters: Int) -> [Size] {
+  range_list(0, tasters).map(_ => Size(@rounds))
 }
 
 // Evidence of a difference: guessers would seldom score this high.

@@ -2,7 +2,7 @@ import cli
 import io
 import system
 import ./checklist { Mismatch }
-import ./design { Design, Risk }
+import ./design { Design, Risk, Rounds }
 import ./marking { Row }
 import ./method { Method }
 import ./panel { max_tasters }
@@ -17,6 +17,7 @@ claim before sheet.write(_, tasters, _) { tasters <= 20_000 }
 
 // Plans and scores tastings that ask whether two oils can be told apart.
 // TEST is triangle, tetrad or duo-trio.
+// A panel has 1 to 20000 tasters, or up to 100 for several rounds.
 type Command =
   | odds(test: Method)  // show how often a guess is right, and why
   | plan(test: Method, Limits, Plan)  // find the panel size for your error limits
@@ -30,21 +31,21 @@ data Limits {
 }
 
 type Count = Int where it >= 0, "can't be negative"
-type PanelSize = Int where 1 <= it <= max_tasters
 
 data Plan {
-  tasters: PanelSize?,  // check a panel of this size, in place of finding the smallest
+  tasters: Int?,       // check a panel of this size, in place of finding the smallest
+  rounds: Rounds = 1,  // how many trays each taster gets
 }
 
 data Serving {
-  tasters: PanelSize,  // how many will taste
-  seed: u64?,          // print the same sheet as an earlier run that had this seed
+  tasters: Int,  // how many will taste
+  seed: u64?,    // print the same sheet as an earlier run that had this seed
 }
 
 data Answers {
   sheet: cli.FileOrDash?,  // the sheet from `orders`, filled in, or - for standard input
   right: Count?,  // with no sheet, how many tasters were right
-  tasters: PanelSize?,  // how many the sheet was printed for, or with no sheet, how many answered
+  tasters: Int?,  // how many the sheet was printed for, or with no sheet, how many answered
   seed: u64?,  // with --tasters, check the sheet against the one that this seed printed
 }
 
@@ -57,11 +58,19 @@ Limits is cli.Cli {
   noticers as "--pd --noticers PERCENT"
 }
 
-fn Limits.design(self, method: Method) -> Design {
-  claim result.method == method and result.noticers == @noticers
+fn Limits.design(self, method: Method, rounds: Rounds) -> Design {
+  claim result.method == method and result.noticers == @noticers and result.rounds == rounds
   claim result.false_alarm == @false_alarm and result.miss == @miss
 
-  Design(method, @false_alarm, @miss, @noticers)
+  Design(method, @false_alarm, @miss, @noticers, rounds)
+}
+
+fn wrong_size(largest: Int) -> cli.Error {
+  cli.invalid("tasters", "--tasters: must be at least 1, and at most {largest}")
+}
+
+fn check_size(tasters: Int?, largest: Int) {
+  if tasters is some(size) and not (1 <= size <= largest) { fail wrong_size(largest) }
 }
 
 // Why a run stopped, and its exit code: 1 for a mistake in a sheet, or 2 for a sheet that couldn't
@@ -79,16 +88,21 @@ fn run_plan(design: Design, plan: Plan) {
     chosen.design == design and plan.tasters == chosen.tasters()
   }
 
+  spec largest = if design.rounds == 1 { 20_000 } else { 100 }
   claim if fails {
-    every size in 0..=20_000 { panel.is_too_few(design, size) }
+    match plan.tasters {
+      some(size) => size < 1 or size > largest
+      none => every size in 0..=largest { panel.is_too_few(design, size) }
+    }
   }
 
+  check_size(plan.tasters, max_tasters(design.rounds))
   Console.print(match plan.tasters {
     some(tasters) => report.describe_chosen_panel(panel.of_size(design, tasters))
     none => {
       smallest = panel.smallest(design) else fail Refusal {
         exit_code: 2,
-        message: "no panel of up to {max_tasters} meets both limits, so try looser ones: "
+        message: "no panel of up to {max_tasters(design.rounds)} meets both limits, so try looser ones: "
           + "a larger --noticers, --false-alarm or --miss",
       }
 
@@ -106,6 +120,7 @@ fn run_orders(method: Method, serving: Serving) {
     if sheet.write(method, serving.tasters, given) returns text { io.printed() == text }
   }
 
+  check_size(serving.tasters, max_tasters(1))
   seed = serving.seed else u64(Random.below(1_000_000_000))
   io.with_stdout(add => add(sheet.write(method, serving.tasters, seed)))
   io.print_error("""
@@ -203,6 +218,7 @@ fn run_score(design: Design, answers: Answers) {
     }
   }
 
+  check_size(answers.tasters, max_tasters(design.rounds))
   match (answers.sheet, answers.right, answers.tasters) {
     (some(file), none, _) => {
       printed = match (answers.tasters, answers.seed) {
@@ -230,11 +246,8 @@ fn run_score(design: Design, answers: Answers) {
 
 fn read_command() -> Command {
   cli.read<Command>("tasters", reject_repeats: true) catch e {
-    // A message on PanelSize would miss a number that's too large even for an Int.
-    if e.reason == :invalid and e.name == "--tasters" {
-      fail cli.invalid("tasters", "--tasters: must be at least 1, and at most {max_tasters}")
-    }
-
+    // This is a number that's too large even for an Int.
+    if e.reason == :invalid and e.name == "--tasters" { fail wrong_size(max_tasters(1)) }
     fail e
   }
 }
@@ -242,9 +255,9 @@ fn read_command() -> Command {
 fn run() {
   match read_command() {
     :odds(method) => Console.print(report.describe_odds(method))
-    :plan(method, limits, plan) => run_plan(limits.design(method), plan)
+    :plan(method, limits, plan) => run_plan(limits.design(method, plan.rounds), plan)
     :orders(method, serving) => run_orders(method, serving)
-    :score(method, limits, answers) => run_score(limits.design(method), answers)
+    :score(method, limits, answers) => run_score(limits.design(method, 1), answers)
   }
 }
 

@@ -447,3 +447,71 @@ test "the list of larger sizes stops at 20000" with scenarios {
       .ends_with("is under 0.01%, which is within your limit of 10%.\n")
   })
 }
+
+test "plan finds the smallest panel for several rounds" with scenarios {
+  with_tool(() => {
+    expect run_command("plan triangle {limits} --rounds 6") == printed("""
+      Triangle test: pick the odd cup from three. A guess is right 1 time in 3.
+
+      The smallest panel that meets both limits is 15.
+        Each tastes 6 rounds, which makes 90 trays.
+        38 or more right means different. 37 or fewer means similar enough.
+        If nobody can tell, the chance of a false alarm
+        is 4.87%, which is within your limit of 5%.
+        If 30% of people can tell, the chance of missing it
+        is 9.5%, which is within your limit of 10%.
+
+      Larger sizes up to 25 that meet both limits: 16, 17, 18, 19, 20, 21, 22, 23, 24, 25
+      """)
+  })
+}
+
+test "plan checks a size over several rounds, and lists larger ones up to 100" with scenarios {
+  (arguments, expected) = each(
+    (
+      "--tasters 12 --rounds 5",
+      "A panel of 12 can't meet both limits.\n  Each tastes 5 rounds, which makes 60 trays.\n  27 or more right means different. The tasting may",
+    ),
+    ("--tasters 12 --rounds 5", "is 18.7%, which is over your limit of 10%."),
+    ("--tasters 1 --rounds 2", "No score from so few tasters would mean different."),
+    ("--tasters 1 --rounds 3", "3 or more right means different."),
+    ("--tasters 98 --rounds 2", "Larger sizes up to 100 that meet both limits: 99, 100\n"),
+  )
+  with_tool(() => {
+    expect run_command("plan triangle {limits} {arguments}").stdout.contains(expected)
+  })
+}
+
+test "a search over several rounds stops at 100 tasters" with scenarios {
+  with_tool(() => {
+    expect run_command("plan triangle {limits} --tasters 100 --rounds 2").stdout
+      .ends_with("which is within your limit of 10%.\n")
+    result = run_command("plan triangle --false-alarm 5% --miss 10% --noticers 10% --rounds 2")
+    expect result.exit_code == 2 and result.stdout == ""
+    expect result.stderr.contains("no panel of up to 100 meets both limits")
+  })
+}
+
+const commands: List<Text> = ["plan triangle {limits}"]
+
+test "no command takes more than 25 rounds, or more than 100 tasters for several" with scenarios {
+  command = each(commands)
+  with_tool(() => {
+    for tasters in [0, 101, 20_001] {
+      expect run_command("{command} --tasters {tasters} --rounds 2")
+        == refused("--tasters: must be at least 1, and at most 100")
+    }
+
+    for rounds in ["0", "26", "-1", "2.5", "many"] {
+      result = run_command("{command} --tasters 12 --rounds {rounds}")
+      expect result.exit_code == 2 and result.stdout == "" and result.stderr.contains("--rounds")
+    }
+  })
+}
+
+test "one round changes nothing" with scenarios {
+  command = "{each(commands)} --tasters {each(12, 101, 20_001)}"
+  with_tool(() => {
+    expect run_command("{command} --rounds 1") == run_command(command)
+  })
+}

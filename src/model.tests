@@ -87,10 +87,15 @@ pub fn Question.verdict(self, tasters: Int, right: Int) -> Str {
 }
 
 // Tries every threshold, and returns the lowest that meets both limits.
-pub fn Question.threshold(self, tasters: Int) -> Int? {
-  alike = @scores(0, tasters)
-  unlike = @scores(@noticers, tasters)
-  for threshold in 0..=tasters + 1 {
+pub fn Question.threshold(self, tasters: Int, rounds: Size = 1) -> Int? {
+  alike = @scores(0, tasters * rounds)
+  unlike = if rounds == 1 {
+    @scores(@noticers, tasters)
+  } else {
+    @totals(@noticers, List.filled(tasters, rounds))
+  }
+
+  for threshold in 0..=tasters * rounds + 1 {
     if is_rare(alike[threshold..], alike, @false_alarm)
         and is_rare(unlike[..threshold], unlike, @miss) {
       return threshold

@@ -1,42 +1,56 @@
 // How many tasters a design needs.
-import ./binomial { Tally, all_ways, ways_at_least, ways_at_most }
-import ./design { Design }
+import ./binomial { Tally, all_ways, ways_at_least }
+import ./design { Design, Rounds }
 import ./percent { Chance, is_within }
 
-pub const max_tasters = 20_000
+pub fn max_tasters(rounds: Rounds) -> Int {
+  if rounds == 1 { 20_000 } else { 100 }
+}
 
 // True if calling the oils different from `threshold` right answers up meets both error limits.
 pub spec fn meets_limits(design: Design, tasters: Int, threshold: Int) -> Bool {
-  false_alarms = ways_at_least(design.guessing, tasters, threshold)
-  misses = ways_at_most(design.noticing, tasters, threshold - 1)
-  is_within(false_alarms, all_ways(design.guessing, tasters), design.false_alarm)
-    and is_within(misses, all_ways(design.noticing, tasters), design.miss)
+  trays = tasters * design.rounds
+  false_alarms = ways_at_least(design.guessing, trays, threshold)
+  misses = design.crowd.ways_at_most(design.trays_each(tasters), threshold - 1)
+  is_within(false_alarms, all_ways(design.guessing, trays), design.false_alarm)
+    and is_within(misses, design.crowd.all_ways(design.trays_each(tasters)), design.miss)
 }
 
 // True if no threshold at all lets this many tasters meet both error limits.
 pub spec fn is_too_few(design: Design, tasters: Int) -> Bool {
-  every threshold in 0..=tasters + 1 { not meets_limits(design, tasters, threshold) }
+  every threshold in 0..=tasters * design.rounds + 1 {
+    not meets_limits(design, tasters, threshold)
+  }
 }
 
-// A number of tasters, with the highest score from them that doesn't show a difference. That score
-// is tallied both for guessers and for a public in which too many can tell.
-pub type Panel { pub readonly design: Design, guessers: Tally, noticers: Tally }
-  claim @guessers.tasters <= 20_000
-  claim @guessers.odds == @design.guessing and @noticers.odds == @design.noticing
-  claim @guessers.tasters == @noticers.tasters and @guessers.right == @noticers.right
+// A number of tasters, with the highest score from them that doesn't show a difference.
+//
+// A Tally takes each tray for a taster of its own. That's right for guessers, but for a public in
+// which too many can tell, it's only right for one round. It's what makes a large panel quick.
+pub type Panel { pub readonly design: Design, size: Size, guessers: Tally, noticers: Tally? }
+  claim @size <= if @design.rounds == 1 { 20_000 } else { 100 }
+  claim @guessers.odds == @design.guessing and @guessers.tasters == @size * @design.rounds
+  claim if @noticers is some(tally) {
+    @design.rounds == 1
+      and tally.odds == @design.noticing
+      and tally.tasters == @size
+      and tally.right == @guessers.right
+  }
   claim not @design.shows_difference(@guessers.tasters, @guessers.right)
   claim @design.shows_difference(@guessers.tasters, @guessers.right + 1)
 
-pub fn Panel.tasters(self) -> Int { @guessers.tasters }
+pub fn Panel.tasters(self) -> Int { @size }
 
-// The lowest score that shows a difference. If no score does, it's one more than `tasters`.
+pub fn Panel.trays(self) -> Int { @guessers.tasters }
+
+// The lowest score that shows a difference. If no score does, it's one more than `trays`.
 pub fn Panel.threshold(self) -> Int { @guessers.right + 1 }
 
 // The chance of reaching the threshold if nobody can tell.
 pub fn Panel.false_alarm(self) -> Chance {
   claim result.is_exactly(
-    ways_at_least(@design.guessing, @tasters(), @threshold()),
-    all_ways(@design.guessing, @tasters()),
+    ways_at_least(@design.guessing, @tasters() * @design.rounds, @threshold()),
+    all_ways(@design.guessing, @tasters() * @design.rounds),
   )
 
   @guessers.above()
@@ -45,11 +59,14 @@ pub fn Panel.false_alarm(self) -> Chance {
 // The chance of falling short of the threshold if too many can tell.
 pub fn Panel.miss(self) -> Chance {
   claim result.is_exactly(
-    ways_at_most(@design.noticing, @tasters(), @threshold() - 1),
-    all_ways(@design.noticing, @tasters()),
+    @design.crowd.ways_at_most(@design.trays_each(@tasters()), @threshold() - 1),
+    @design.crowd.all_ways(@design.trays_each(@tasters())),
   )
 
-  @noticers.at_most()
+  match @noticers {
+    some(tally) => tally.at_most()
+    none => @design.crowd.at_most(List.filled(@size, Size(@design.rounds)), @guessers.right)
+  }
 }
 
 pub fn Panel.is_enough(self) -> Bool {
@@ -63,27 +80,31 @@ pub fn Panel.is_enough(self) -> Bool {
 fn Panel.empty(design: Design) -> Panel {
   claim result.design == design and result.tasters() == 0
 
-  Panel { design, guessers: Tally(design.guessing), noticers: Tally(design.noticing) }
+  noticers: Tally? = if design.rounds == 1 { Tally(design.noticing) } else { none }
+  Panel { design, size: 0, guessers: Tally(design.guessing), noticers }
 }
 
-// Returns the panel with one more taster, which raises the threshold by one or not at all.
+// Returns the panel with one more taster.
 pub fn Panel.grown(self) -> Panel {
-  require @tasters() < max_tasters
+  require @tasters() < max_tasters(@design.rounds)
   claim result.design == @design and result.tasters() == @tasters() + 1
 
-  proof one_more_taster(@design, @tasters(), @guessers.right)
-  proof one_more_taster(@design, @tasters(), @threshold())
-  unraised = @guessers.with_answer(false)
-  must_rise = not unraised.above().meets(@design.false_alarm)
-  Panel {
-    design: @design,
-    guessers: if must_rise { @guessers.with_answer(true) } else { unraised },
-    noticers: @noticers.with_answer(must_rise),
-  }
+  var guessers = with_tray(@design, @guessers)
+  for _ in 1..@design.rounds { guessers = with_tray(@design, guessers) }
+  noticers = @noticers.map(tally => tally.with_answer(guessers.right > tally.right))
+  Panel { design: @design, size: @size + 1, guessers, noticers }
+}
+
+// One more tray raises the highest score that doesn't show a difference by one or not at all.
+fn with_tray(design: Design, guessers: Tally) -> Tally {
+  proof one_more_taster(design, guessers.tasters, guessers.right)
+  proof one_more_taster(design, guessers.tasters, guessers.right + 1)
+  unraised = guessers.with_answer(false)
+  if unraised.above().meets(design.false_alarm) { unraised } else { guessers.with_answer(true) }
 }
 
 pub fn of_size(design: Design, tasters: Int) -> Panel {
-  require 0 <= tasters <= max_tasters
+  require 0 <= tasters <= max_tasters(design.rounds)
   claim result.design == design and result.tasters() == tasters
 
   var panel = Panel.empty(design)
@@ -100,7 +121,8 @@ pub fn of_size(design: Design, tasters: Int) -> Panel {
 // since thresholds are whole numbers, and so a panel can fail where a smaller one succeeds.
 pub fn smallest(design: Design) -> Panel? {
   claim terminates
-  claim (result is none) == every size in 0..=20_000 { is_too_few(design, size) }
+  spec largest = if design.rounds == 1 { 20_000 } else { 100 }
+  claim (result is none) == every size in 0..=largest { is_too_few(design, size) }
   claim if result is some(found) {
     found.design == design
       and meets_limits(design, found.tasters(), found.threshold())
@@ -109,12 +131,12 @@ pub fn smallest(design: Design) -> Panel? {
 
   var panel = Panel.empty(design)
   while not panel.is_enough() {
-    decreases max_tasters - panel.tasters()
+    decreases max_tasters(design.rounds) - panel.tasters()
 
     // Every size that has been passed over was too few.
     invariant every fewer in 0..panel.tasters() { is_too_few(design, fewer) }
 
-    if panel.tasters() == max_tasters { return none }
+    if panel.tasters() == max_tasters(design.rounds) { return none }
     panel = panel.grown()
   }
 
@@ -134,14 +156,14 @@ proof fn one_more_taster(design: Design, tasters: Int, right: Int) {
 
 // A lower threshold gives too many false alarms, and a higher one can only add misses.
 proof fn best_threshold(design: Design, tasters: Int, threshold: Int) {
-  require design.shows_difference(tasters, threshold)
-  require not design.shows_difference(tasters, threshold - 1)
+  require design.shows_difference(tasters * design.rounds, threshold)
+  require not design.shows_difference(tasters * design.rounds, threshold - 1)
   claim meets_limits(design, tasters, threshold) or is_too_few(design, tasters)
 
-  prove every other in 0..=tasters + 1 {
+  prove every other in 0..=tasters * design.rounds + 1 {
     if meets_limits(design, tasters, other) { meets_limits(design, tasters, threshold) }
   } by {
-    binomial.tail_shrinks(design.guessing, tasters, other, threshold - 1)
+    binomial.tail_shrinks(design.guessing, tasters * design.rounds, other, threshold - 1)
     binomial.tail_shrinks(design.noticing, tasters, threshold, other)
   }
 }

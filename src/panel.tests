@@ -45,3 +45,30 @@ test "a limit is met exactly as stated, to its last place" {
   expect smallest_size(stated(:duo_trio, "25%", "19%", "80%")) == 2
   expect smallest_size(stated(:duo_trio, "25%", "18.99999999999999%", "80%")) == 5
 }
+
+type FewRounds = Int where 2 <= it <= 5
+
+test "over several rounds, each size is enough when the model says so" (
+  question: Question,
+  rounds: FewRounds,
+) {
+  for tasters in 0..=8 {
+    panel = of_size(design_for(question, rounds), tasters)
+    threshold: Int? = if panel.is_enough() { panel.threshold() } else { none }
+    expect threshold == question.threshold(tasters, rounds)
+  }
+}
+
+test "over several rounds, the smallest panel is the model's" {
+  question = Question {
+    method: each(Method.all),
+    false_alarm: each(1, 20),
+    miss: 10,
+    noticers: each(45, 100),
+  }
+
+  rounds = each(2, 7)
+  var tasters = 0
+  while question.threshold(tasters, rounds) is none { tasters += 1 }
+  expect smallest_size(design_for(question, rounds)) == tasters
+}

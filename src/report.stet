@@ -81,7 +81,7 @@ pub fn cautions(method: Method, results: Results) -> List<Text> {
 
 fn describe_thresholds(panel: Panel) -> Text {
   threshold = panel.threshold()
-  different = if threshold > panel.tasters() {
+  different = if threshold > panel.trays() {
     "No score from so few tasters would mean different."
   } else {
     "{threshold} or more right means different."
@@ -97,7 +97,7 @@ fn describe_thresholds(panel: Panel) -> Text {
 // Says which of the next few sizes would also do, since adding a taster can break a limit.
 fn describe_larger_panels(panel: Panel) -> Text {
   var larger = panel, sizes = List<Text>()
-  for _ in 0..min(larger_sizes_shown, max_tasters - panel.tasters()) {
+  for _ in 0..min(larger_sizes_shown, max_tasters(panel.design.rounds) - panel.tasters()) {
     larger = larger.grown()
     if larger.is_enough() { sizes.push("{larger.tasters()}") }
   }
@@ -108,17 +108,27 @@ fn describe_larger_panels(panel: Panel) -> Text {
 
 fn describe_panel(panel: Panel, headline: Str) -> Text {
   design = panel.design
+  workload = if design.rounds == 1 {
+    ""
+  } else {
+    "\n  Each tastes {design.rounds} rounds, which makes {panel.trays()} trays."
+  }
+
   text = """
     {introduce(design.method)}
 
-    {headline}
+    {headline}{workload}
       {describe_thresholds(panel)}
       If nobody can tell, the chance of a false alarm
       is {compare(panel.false_alarm(), design.false_alarm)}.
       If {design.noticers} of people can tell, the chance of missing it
       is {compare(panel.miss(), design.miss)}.
     """
-  if panel.tasters() == max_tasters { text } else { "{text}\n\n{describe_larger_panels(panel)}" }
+  if panel.tasters() == max_tasters(design.rounds) {
+    text
+  } else {
+    "{text}\n\n{describe_larger_panels(panel)}"
+  }
 }
 
 pub fn describe_smallest_panel(panel: Panel) -> Text {

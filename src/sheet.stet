@@ -186,10 +186,10 @@ pub fn read(method: Method, text: Str, take printed: List<Row>? = none) -> Resul
   header = lines.first() else Line { number: 1, cells: [] }
   names = grid.column_names(header.cells)
   check_columns(method, names, header.number)
-  if lines[1..].get(max_tasters) is some(extra) {
+  if lines[1..].get(max_tasters(1)) is some(extra) {
     fail Mistake {
       line: extra.number,
-      message: "a sheet can't have more than {max_tasters} tasters",
+      message: "a sheet can't have more than {max_tasters(1)} tasters",
     }
   }
 
