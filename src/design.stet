@@ -51,6 +51,8 @@ pub fn Design.new(
   Design { method, rounds, false_alarm, miss, noticers, guessing, noticing, crowd }
 }
 
+pub fn Design.with_rounds(self, rounds: Rounds) -> Design { Design { ..self, rounds } }
+
 // How many trays each taster has, if none is left out.
 pub spec fn Design.trays_each(self, tasters: Int) -> [Size] {
   range_list(0, tasters).map(_ => Size(@rounds))

@@ -2,7 +2,7 @@ import cli
 import io
 import system
 import ./checklist { Mismatch }
-import ./design { Design, Risk, Rounds }
+import ./design { Design, Risk, Rounds, max_rounds }
 import ./marking { Row }
 import ./method { Method }
 import ./panel { max_tasters }
@@ -32,9 +32,29 @@ data Limits {
 
 type Count = Int where it >= 0, "can't be negative"
 
+type PlanRounds = fixed(Rounds) | fewest
+
+PlanRounds is Shown {
+  fn text(self) -> Text {
+    match self {
+      :fixed(rounds) => "{rounds}"
+      :fewest => "fewest"
+    }
+  }
+}
+
+PlanRounds is FromText {
+  misfit = "must be from 1 to 25, or fewest"
+
+  fn read(text: Str) -> PlanRounds? {
+    if text == "fewest" { :fewest } else { :fixed(try Rounds.of(try text.to_int())) }
+  }
+}
+
 data Plan {
-  tasters: Int?,       // check a panel of this size, in place of finding the smallest
-  rounds: Rounds = 1,  // how many trays each taster gets
+  tasters: Int?,  // check a panel of this size, in place of finding the smallest
+  // how many trays each taster gets, from 1 to 25, or fewest to find that for --tasters
+  rounds: PlanRounds = :fixed(1),
 }
 
 data Serving {
@@ -50,6 +70,7 @@ data Answers {
 }
 
 Command is cli.Cli
+Plan is cli.Cli { rounds as "--rounds N" }
 Answers is cli.Cli { sheet as "SHEET" }
 
 Limits is cli.Cli {
@@ -77,7 +98,7 @@ fn check_size(tasters: Int?, largest: Int) {
 // be opened or limits that no panel meets.
 data Refusal { exit_code: u8, message: Text }
 
-fn run_plan(design: Design, plan: Plan) {
+fn run_plan(design: Design, tasters: Int?) {
   claim before report.describe_smallest_panel(proposed) {
     proposed.design == design
       and panel.meets_limits(design, proposed.tasters(), proposed.threshold())
@@ -85,20 +106,20 @@ fn run_plan(design: Design, plan: Plan) {
   }
 
   claim before report.describe_chosen_panel(chosen) {
-    chosen.design == design and plan.tasters == chosen.tasters()
+    chosen.design == design and tasters == chosen.tasters()
   }
 
   spec largest = if design.rounds == 1 { 20_000 } else { 100 }
   claim if fails {
-    match plan.tasters {
+    match tasters {
       some(size) => size < 1 or size > largest
       none => every size in 0..=largest { panel.is_too_few(design, size) }
     }
   }
 
-  check_size(plan.tasters, max_tasters(design.rounds))
-  Console.print(match plan.tasters {
-    some(tasters) => report.describe_chosen_panel(panel.of_size(design, tasters))
+  check_size(tasters, max_tasters(design.rounds))
+  Console.print(match tasters {
+    some(size) => report.describe_chosen_panel(panel.of_size(design, size))
     none => {
       smallest = panel.smallest(design) else fail Refusal {
         exit_code: 2,
@@ -109,6 +130,26 @@ fn run_plan(design: Design, plan: Plan) {
       report.describe_smallest_panel(smallest)
     }
   })
+}
+
+fn run_fewest_rounds(design: Design, tasters: Int?) {
+  claim before report.describe_fewest_rounds(proposed) {
+    tasters is some(size) and proposed.has_fewest_rounds(design, size)
+  }
+
+  claim if fails and tasters is some(size) and 1 <= size <= 100 {
+    every rounds in 1..=25 { panel.is_too_few(design.with_rounds(rounds), size) }
+  }
+
+  size = tasters else fail cli.invalid("tasters", "--rounds fewest needs --tasters")
+  check_size(size, max_tasters(max_rounds))
+  found = panel.with_fewest_rounds(design, size) else fail Refusal {
+    exit_code: 2,
+    message: "a panel of {size} can't meet both limits in up to {max_rounds} rounds, so try more "
+      + "tasters, or looser limits: a larger --noticers, --false-alarm or --miss",
+  }
+
+  Console.print(report.describe_fewest_rounds(found))
 }
 
 fn run_orders(method: Method, serving: Serving) {
@@ -255,7 +296,10 @@ fn read_command() -> Command {
 fn run() {
   match read_command() {
     :odds(method) => Console.print(report.describe_odds(method))
-    :plan(method, limits, plan) => run_plan(limits.design(method, plan.rounds), plan)
+    :plan(method, limits, plan) => match plan.rounds {
+      :fixed(rounds) => run_plan(limits.design(method, rounds), plan.tasters)
+      :fewest => run_fewest_rounds(limits.design(method, 1), plan.tasters)
+    }
     :orders(method, serving) => run_orders(method, serving)
     :score(method, limits, answers) => run_score(limits.design(method, 1), answers)
   }

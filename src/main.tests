@@ -515,3 +515,54 @@ test "one round changes nothing" with scenarios {
     expect run_command("{command} --rounds 1") == run_command(command)
   })
 }
+
+test "plan finds the fewest rounds for a panel" with scenarios {
+  with_tool(() => {
+    expect run_command("plan triangle {limits} --tasters 12 --rounds fewest") == printed("""
+      Fewest rounds: 11
+
+      Triangle test: pick the odd cup from three. A guess is right 1 time in 3.
+
+      A panel of 12 meets both limits.
+        Each tastes 11 rounds, which makes 132 trays.
+        54 or more right means different. 53 or fewer means similar enough.
+        If nobody can tell, the chance of a false alarm
+        is 4.13%, which is within your limit of 5%.
+        If 30% of people can tell, the chance of missing it
+        is 8.61%, which is within your limit of 10%.
+
+      Larger sizes up to 22 that meet both limits: 13, 14, 15, 16, 17, 18, 19, 20, 21, 22
+      """)
+  })
+}
+
+test "the fewest rounds may be 1, or as many as 25" with scenarios {
+  (arguments, rounds) = each(
+    ("triangle {limits} --tasters 100", 1),
+    // A guesser gets 25 of 25 in a duo-trio 0.00000298% of the time.
+    ("duo-trio --alpha 0.000003% --beta 1% --pd 100% --tasters 1", 25),
+  )
+  with_tool(() => {
+    expect run_command("plan {arguments} --rounds fewest").stdout
+      == "Fewest rounds: {rounds}\n\n{run_command("plan {arguments} --rounds {rounds}").stdout}"
+  })
+}
+
+test "if no number of rounds will do, plan suggests more tasters" with scenarios {
+  with_tool(() => {
+    expect run_command("plan triangle {limits} --tasters 6 --rounds fewest") == CommandResult {
+      exit_code: 2,
+      stderr: "tasters: a panel of 6 can't meet both limits in up to 25 rounds, so try more tasters, "
+        + "or looser limits: a larger --noticers, --false-alarm or --miss\n",
+    }
+  })
+}
+
+test "the fewest rounds are only found for a given panel of up to 100" with scenarios {
+  with_tool(() => {
+    expect run_command("plan triangle {limits} --rounds fewest")
+      == refused("--rounds fewest needs --tasters")
+    expect run_command("plan triangle {limits} --rounds fewest --tasters {each(0, 101)}")
+      == refused("--tasters: must be at least 1, and at most 100")
+  })
+}

@@ -1,6 +1,6 @@
 // How many tasters a design needs.
 import ./binomial { Tally, all_ways, ways_at_least }
-import ./design { Design, Rounds }
+import ./design { Design, Rounds, max_rounds }
 import ./percent { Chance, is_within }
 
 pub fn max_tasters(rounds: Rounds) -> Int {
@@ -141,6 +141,31 @@ pub fn smallest(design: Design) -> Panel? {
   }
 
   panel
+}
+
+// Finds the fewest rounds in which this many tasters meet both error limits, if any will do. The
+// design's own number of rounds is ignored.
+pub fn with_fewest_rounds(design: Design, tasters: Int) -> Panel? {
+  require 0 <= tasters <= max_tasters(max_rounds)
+  claim terminates
+  claim (result is none)
+    == every rounds in 1..=25 { is_too_few(design.with_rounds(rounds), tasters) }
+  claim if result is some(found) { found.has_fewest_rounds(design, tasters) }
+
+  for rounds in 1..max_rounds + 1 {
+    panel = of_size(design.with_rounds(rounds), tasters)
+    if panel.is_enough() { return panel }
+  }
+
+  none
+}
+
+// True if the panel has this size and these limits, meets them, and couldn't in fewer rounds.
+pub spec fn Panel.has_fewest_rounds(self, design: Design, tasters: Int) -> Bool {
+  @design == design.with_rounds(@design.rounds)
+    and @tasters() == tasters
+    and meets_limits(@design, tasters, @threshold())
+    and every fewer in 1..@design.rounds { is_too_few(design.with_rounds(fewer), tasters) }
 }
 
 // One more taster makes any score easier to reach, but not the score above it.

@@ -72,3 +72,19 @@ test "over several rounds, the smallest panel is the model's" {
   while question.threshold(tasters, rounds) is none { tasters += 1 }
   expect smallest_size(design_for(question, rounds)) == tasters
 }
+
+test "the fewest rounds are the model's" {
+  question = Question {
+    method: each(Method.all),
+    false_alarm: each(1, 20),
+    miss: 10,
+    noticers: each(45, 100),
+  }
+
+  tasters = each(1, 3, 4, 6)
+  expected = List
+    .filled_by(25, at => at + 1)
+    .first_where(rounds => question.threshold(tasters, rounds) is not none)
+  found = with_fewest_rounds(design_for(question), tasters)
+  expect found.map(panel => Int(panel.design.rounds)) == expected.map(rounds => rounds)
+}

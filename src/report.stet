@@ -139,3 +139,7 @@ pub fn describe_chosen_panel(panel: Panel) -> Text {
   outcome = if panel.is_enough() { "meets both limits" } else { "can't meet both limits" }
   describe_panel(panel, "A panel of {panel.tasters()} {outcome}.")
 }
+
+pub fn describe_fewest_rounds(panel: Panel) -> Text {
+  "Fewest rounds: {panel.design.rounds}\n\n{describe_chosen_panel(panel)}"
+}
