@@ -13,7 +13,10 @@ import ./verdict { Score }
 
 // Whatever is typed or read, no larger panel is ever scored or served. Panel's claims cover plans.
 claim before verdict.weigh(_, score) { score.tasters <= 20_000 }
-claim before sheet.write(_, tasters, _) { tasters <= 20_000 }
+
+claim before sheet.write(_, tasters, _, rounds) {
+  tasters <= if rounds == 1 { 20_000 } else { 100 }
+}
 
 // Plans and scores tastings that ask whether two oils can be told apart.
 // TEST is triangle, tetrad or duo-trio.
@@ -58,8 +61,9 @@ data Plan {
 }
 
 data Serving {
-  tasters: Int,  // how many will taste
-  seed: u64?,    // print the same sheet as an earlier run that had this seed
+  tasters: Int,        // how many will taste
+  rounds: Rounds = 1,  // how many trays each taster gets
+  seed: u64?,          // print the same sheet as an earlier run that had this seed
 }
 
 data Answers {
@@ -154,19 +158,28 @@ fn run_fewest_rounds(design: Design, tasters: Int?) {
 
 fn run_orders(method: Method, serving: Serving) {
   claim if succeeds {
-    io.printed() is some(output) and sheet.is_balanced_sheet(method, serving.tasters, output)
+    io.printed() is some(output)
+      and sheet.is_balanced_sheet(method, serving.tasters * serving.rounds, serving.rounds, output)
   }
 
   claim if succeeds and serving.seed is some(given) {
-    if sheet.write(method, serving.tasters, given) returns text { io.printed() == text }
+    if sheet.write(method, serving.tasters, given, serving.rounds) returns text {
+      io.printed() == text
+    }
   }
 
-  check_size(serving.tasters, max_tasters(1))
+  check_size(serving.tasters, max_tasters(serving.rounds))
   seed = serving.seed else u64(Random.below(1_000_000_000))
-  io.with_stdout(add => add(sheet.write(method, serving.tasters, seed)))
+  io.with_stdout(add => add(sheet.write(method, serving.tasters, seed, serving.rounds)))
+  (values, rounds) = if serving.rounds == 1 {
+    ("both values", "")
+  } else {
+    ("these values", " --rounds {serving.rounds}")
+  }
+
   io.print_error("""
     Keep this sheet from the tasters. To print it again, use --seed {seed}.
-    Keep both values for score, which checks the sheet with them: --seed {seed} --tasters {serving.tasters}
+    Keep {values} for score, which checks the sheet with them: --seed {seed} --tasters {serving.tasters}{rounds}
     Under "answer", write {sheet.answer_form(method)}.
     """)
 }

@@ -492,7 +492,7 @@ test "a search over several rounds stops at 100 tasters" with scenarios {
   })
 }
 
-const commands: List<Text> = ["plan triangle {limits}"]
+const commands: List<Text> = ["plan triangle {limits}", "orders triangle --seed 7"]
 
 test "no command takes more than 25 rounds, or more than 100 tasters for several" with scenarios {
   command = each(commands)
@@ -564,5 +564,26 @@ test "the fewest rounds are only found for a given panel of up to 100" with scen
       == refused("--rounds fewest needs --tasters")
     expect run_command("plan triangle {limits} --rounds fewest --tasters {each(0, 101)}")
       == refused("--tasters: must be at least 1, and at most 100")
+  })
+}
+
+test "orders prints a sheet round by round, and says to keep the number of rounds" with scenarios {
+  with_tool(() => {
+    result = run_command("orders duo-trio --tasters 3 --rounds 2 --seed 7")
+    expect result.exit_code == 0
+    expect result.stdout == """
+      taster,round,order,cup1,cup2,answer
+      1,1,B:BA,154,194,
+      2,1,A:BA,463,237,
+      3,1,A:AB,587,758,
+      1,2,B:AB,945,892,
+      2,2,A:AB,506,605,
+      3,2,A:BA,331,520,
+
+      """
+    expect result.stderr.contains(
+      "Keep these values for score, which checks the sheet with them: --seed 7 --tasters 3 --rounds 2\n"
+    )
+    expect run_command("orders duo-trio --tasters 3 --rounds fewest").exit_code == 2
   })
 }

@@ -376,3 +376,23 @@ test "a tray that was printed twice has to be there twice" {
   expect read(:duo_trio, "{plain_header}\n{kept},A:AB,101,202,", printed) fails :missing(1, taster)
     and taster == gone
 }
+
+type SmallPanel = Int where 1 <= it <= 9
+type SeveralRounds = Int where 2 <= it <= 25
+
+test "several rounds have the trays of one large round, and go through the tasters in turn" (
+  method: Method,
+  tasters: SmallPanel,
+  rounds: SeveralRounds,
+  seed: u64,
+) {
+  single = csv.rows(write(method, tasters * rounds, seed), ',')
+  var expected: List<List<Text>> = [["taster", "round"] + single[0][1..]]
+  for round in 1..=rounds {
+    for taster in 1..=tasters {
+      expected.push(["{taster}", "{round}"] + single[expected.size][1..])
+    }
+  }
+
+  expect csv.rows(write(method, tasters, seed, rounds), ',') == expected
+}

@@ -18,19 +18,20 @@ proof fn spelling_keeps_counts(served: [Order], order: Order) {
 }
 
 // A sheet that has the orders of a balanced deal is balanced.
-proof fn spelling_keeps_the_balance(method: Method, dealt: [Order], text: [u8]) {
+proof fn spelling_keeps_the_balance(method: Method, rounds: Rounds, dealt: [Order], text: [u8]) {
   require every order in dealt { method.orders().has(order) }
   require every stop in 0..=dealt.size { serving.is_balanced(method.orders(), dealt[..stop]) }
   require csv.is_table(text, ',', no_limit)
-  require order_column(text) == ["order"] + dealt.map(order => order.spelling())
-  claim is_balanced_sheet(method, dealt.size, text)
+  require order_column(text, rounds) == ["order"] + dealt.map(order => order.spelling())
+  claim is_balanced_sheet(method, dealt.size, rounds, text)
 
   prove every stop in 0..=dealt.size {
     every order in method.orders() {
-      order_column(text)[1..][..stop].count_of(order.spelling()) == dealt[..stop].count_of(order)
+      order_column(text, rounds)[1..][..stop].count_of(order.spelling())
+        == dealt[..stop].count_of(order)
     }
   } by {
-    prove order_column(text)[1..][..stop] == dealt[..stop].map(each => each.spelling())
+    prove order_column(text, rounds)[1..][..stop] == dealt[..stop].map(each => each.spelling())
     spelling_keeps_counts(dealt[..stop], order)
   }
 }
