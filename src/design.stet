@@ -1,5 +1,5 @@
 // The question that a tasting asks, and what counts as evidence for each answer.
-import ./binomial { all_ways, ways_at_least, ways_at_most }
+import ./binomial { all_ways, ways_at_least }
 import ./crowd { Crowd }
 import ./fraction { Fraction }
 import ./method { Method }
@@ -59,11 +59,12 @@ pub spec fn Design.trays_each(self, tasters: Int) -> [Size] {
 }
 
 // Evidence of a difference: guessers would seldom score this high.
-pub spec fn Design.shows_difference(self, tasters: Int, right: Int) -> Bool {
-  is_within(ways_at_least(@guessing, tasters, right), all_ways(@guessing, tasters), @false_alarm)
+pub spec fn Design.shows_difference(self, trays: Int, right: Int) -> Bool {
+  is_within(ways_at_least(@guessing, trays, right), all_ways(@guessing, trays), @false_alarm)
 }
 
-// Evidence of similarity: if too many people could tell, a panel would seldom score this low.
-pub spec fn Design.shows_similarity(self, tasters: Int, right: Int) -> Bool {
-  is_within(ways_at_most(@noticing, tasters, right), all_ways(@noticing, tasters), @miss)
+// Evidence of similarity: if too many people could tell, a panel would seldom score this low. That
+// depends on how many trays each taster answered.
+pub spec fn Design.shows_similarity(self, trays: [Size], right: Int) -> Bool {
+  is_within(@crowd.ways_at_most(trays, right), @crowd.all_ways(trays), @miss)
 }

@@ -1,5 +1,6 @@
 // What the producer can count on from a whole tasting. Nothing here runs: it's all proved.
-import ./binomial { all_ways, ways_at_least, ways_at_most, ways_exactly }
+import ./binomial { all_ways, ways_at_least, ways_exactly }
+import ./crowd { Crowd }
 import ./design { Design }
 import ./fraction { Fraction }
 import ./method { Answer, Method, Order }
@@ -17,12 +18,19 @@ spec fn ways_to_differ(design: Design, odds: Fraction, tasters: Int, low: Int) -
 }
 
 // Adds up the cases that give evidence of similarity, among the scores in `0..=high`.
-spec fn ways_to_pass(design: Design, odds: Fraction, tasters: Int, high: Int) -> Int {
+spec fn ways_to_pass(design: Design, actual: Crowd, trays: [Size], high: Int) -> Int {
   decreases high + 1
 
   if high < 0 { return 0 }
-  here = if design.shows_similarity(tasters, high) { ways_exactly(odds, tasters, high) } else { 0 }
-  here + ways_to_pass(design, odds, tasters, high - 1)
+  exactly = actual.ways_at_most(trays, high) - actual.ways_at_most(trays, high - 1)
+  here = if design.shows_similarity(trays, high) { exactly } else { 0 }
+  here + ways_to_pass(design, actual, trays, high - 1)
+}
+
+// True if at least as many of these people can tell as the producer's limit.
+spec fn has_too_many_noticers(design: Design, actual: Crowd) -> Bool {
+  actual.guess == design.guessing
+    and design.noticers.units * actual.share.whole <= actual.share.part * percent.all_units
 }
 
 // Whatever the panel's size, oils that nobody can tell apart are seldom called different.
@@ -36,36 +44,34 @@ pub proof fn false_alarms_are_rare(design: Design, tasters: Size) {
   false_alarms_from(design, tasters, 0)
 }
 
-// Whatever the panel's size, oils that too many can tell apart seldom pass as similar. `actual` is
-// the real odds of a right answer, which may be anywhere from the producer's limit up.
-pub proof fn false_passes_are_rare(design: Design, tasters: Size, actual: Fraction) {
-  require design.noticing.part * actual.whole <= actual.part * design.noticing.whole
+// However many trays each taster answers, oils that too many can tell apart seldom pass as similar.
+pub proof fn false_passes_are_rare(design: Design, trays: [Size], actual: Crowd) {
+  require has_too_many_noticers(design, actual)
   claim is_within(
-    ways_to_pass(design, actual, tasters, tasters),
-    all_ways(actual, tasters),
+    ways_to_pass(design, actual, trays, trays.sum()),
+    actual.all_ways(trays),
     design.miss,
   )
 
-  false_passes_up_to(design, actual, tasters, tasters)
+  false_passes_up_to(design, actual, trays, trays.sum())
 }
 
 // Oils that every taster told apart never pass as similar, however loose the limits are.
 pub proof fn a_perfect_score_never_passes(design: Design, score: Score) {
-  require score.right == score.tasters
+  require score.right == score.trays.sum()
   claim if weigh(design, score) returns findings { findings.verdict != :similar }
 }
 
 // A panel that meets both limits is scored just as its plan says, and so is never undecided.
 pub proof fn scoring_follows_the_plan(panel: Panel, score: Score) {
-  require panel.is_enough(), score.tasters == panel.tasters()
+  require panel.is_enough(), score.trays == panel.design.trays_each(panel.tasters())
   claim if weigh(panel.design, score) returns findings {
     findings.verdict == if score.right >= panel.threshold() { :different } else { :similar }
   }
 
   design = panel.design
-  binomial.tail_shrinks(design.guessing, score.tasters, panel.threshold(), score.right)
-  binomial.tail_shrinks(design.guessing, score.tasters, score.right, panel.threshold() - 1)
-  binomial.tail_shrinks(design.noticing, score.tasters, score.right + 1, panel.threshold())
+  binomial.tail_shrinks(design.guessing, panel.trays(), panel.threshold(), score.right)
+  binomial.tail_shrinks(design.guessing, panel.trays(), score.right, panel.threshold() - 1)
 }
 
 // Whichever cups a taster favors, they're right in the share of the orders that the odds say.
@@ -95,25 +101,22 @@ proof fn false_alarms_from(design: Design, tasters: Size, low: Int) {
   }
 }
 
-proof fn false_passes_up_to(design: Design, actual: Fraction, tasters: Size, high: Int) {
+proof fn false_passes_up_to(design: Design, actual: Crowd, trays: [Size], high: Int) {
   decreases high + 1
-  require design.noticing.part * actual.whole <= actual.part * design.noticing.whole
+  require has_too_many_noticers(design, actual)
 
-  spec ways = ways_to_pass(design, actual, tasters, high)
-  claim ways <= ways_at_most(actual, tasters, high)
-  claim is_within(ways, all_ways(actual, tasters), design.miss)
+  spec ways = ways_to_pass(design, actual, trays, high)
+  claim ways <= actual.ways_at_most(trays, high)
+  claim is_within(ways, actual.all_ways(trays), design.miss)
 
-  binomial.tail_is_a_part(actual, tasters, high + 1)
   if high >= 0 {
-    binomial.tail_step(actual, tasters, high)
-    false_passes_up_to(design, actual, tasters, high - 1)
-    binomial.better_odds_score_higher(design.noticing, actual, tasters, high + 1)
-    if design.shows_similarity(tasters, high) {
+    false_passes_up_to(design, actual, trays, high - 1)
+    if design.shows_similarity(trays, high) {
       smaller_chance_is_within(
-        ways_at_most(actual, tasters, high),
-        all_ways(actual, tasters),
-        ways_at_most(design.noticing, tasters, high),
-        all_ways(design.noticing, tasters),
+        actual.ways_at_most(trays, high),
+        actual.all_ways(trays),
+        design.crowd.ways_at_most(trays, high),
+        design.crowd.all_ways(trays),
         design.miss,
       )
     }

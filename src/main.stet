@@ -12,7 +12,9 @@ import ./sheet
 import ./verdict { Score }
 
 // Whatever is typed or read, no larger panel is ever scored or served. Panel's claims cover plans.
-claim before verdict.weigh(_, score) { score.tasters <= 20_000 }
+claim before verdict.weigh(design, score) {
+  score.trays.size <= if design.rounds == 1 { 20_000 } else { 100 }
+}
 
 claim before sheet.write(_, tasters, _, rounds) {
   tasters <= if rounds == 1 { 20_000 } else { 100 }
@@ -68,8 +70,9 @@ data Serving {
 
 data Answers {
   sheet: cli.FileOrDash?,  // the sheet from `orders`, filled in, or - for standard input
-  right: Count?,  // with no sheet, how many tasters were right
+  right: Count?,  // with no sheet, how many answers were right
   tasters: Int?,  // how many the sheet was printed for, or with no sheet, how many answered
+  rounds: Rounds = 1,  // how many trays each taster got
   seed: u64?,  // with --tasters, check the sheet against the one that this seed printed
 }
 
@@ -233,13 +236,15 @@ fn run_score(design: Design, answers: Answers) {
   claim before verdict.weigh(asked, _) { asked == design }
   claim before verdict.weigh(_, score) {
     if answers.sheet is none {
-      answers.tasters == score.tasters and answers.right == score.right
+      answers.tasters is some(tasters)
+        and score.trays == design.trays_each(tasters)
+        and answers.right == score.right
     } else {
       any io.Reader.read_all(_, _) returned bytes {
         bytes.utf8() is some(text)
           and if sheet.rows_in(design.method, text) returns rows {
             sheet.can_be_trusted(design.method, rows)
-              and score.tasters == rows.count(row => row.is_answered())
+              and score.trays.sum() == rows.count(row => row.is_answered())
               and score.right == rows.count(row => row.is_right(design.method))
           }
       }
@@ -275,6 +280,7 @@ fn run_score(design: Design, answers: Answers) {
   check_size(answers.tasters, max_tasters(design.rounds))
   match (answers.sheet, answers.right, answers.tasters) {
     (some(file), none, _) => {
+      if design.rounds > 1 { fail cli.invalid("tasters", "a sheet can't have rounds yet") }
       printed = match (answers.tasters, answers.seed) {
         (some(tasters), some(seed)) => some(sheet.printed_rows(design.method, tasters, seed))
         (none, none) => none
@@ -288,11 +294,12 @@ fn run_score(design: Design, answers: Answers) {
     }
     (none, some(right), some(tasters)) => {
       if answers.seed is not none { fail cli.invalid("tasters", "--seed needs a sheet to check") }
-      if right > tasters {
-        fail cli.invalid("tasters", "--right is more than --tasters")
+      if right > tasters * design.rounds {
+        trays: LogLine = if design.rounds == 1 { "--tasters" } else { "--tasters times --rounds" }
+        fail cli.invalid("tasters", "--right is more than {trays}")
       }
 
-      print_findings(design, Score { tasters, right })
+      print_findings(design, Score.full(tasters, right, design.rounds))
     }
     else => fail cli.invalid("tasters", "give either a sheet, or both --right and --tasters")
   }
@@ -314,7 +321,7 @@ fn run() {
       :fewest => run_fewest_rounds(limits.design(method, 1), plan.tasters)
     }
     :orders(method, serving) => run_orders(method, serving)
-    :score(method, limits, answers) => run_score(limits.design(method, 1), answers)
+    :score(method, limits, answers) => run_score(limits.design(method, answers.rounds), answers)
   }
 }
 

@@ -492,7 +492,11 @@ test "a search over several rounds stops at 100 tasters" with scenarios {
   })
 }
 
-const commands: List<Text> = ["plan triangle {limits}", "orders triangle --seed 7"]
+const commands: List<Text> = [
+  "plan triangle {limits}",
+  "orders triangle --seed 7",
+  "score triangle {limits} --right 5",
+]
 
 test "no command takes more than 25 rounds, or more than 100 tasters for several" with scenarios {
   command = each(commands)
@@ -585,5 +589,37 @@ test "orders prints a sheet round by round, and says to keep the number of round
       "Keep these values for score, which checks the sheet with them: --seed 7 --tasters 3 --rounds 2\n"
     )
     expect run_command("orders duo-trio --tasters 3 --rounds fewest").exit_code == 2
+  })
+}
+
+test "five trays each from 12 tasters are weaker evidence than one each from 60" with scenarios {
+  with_tool(() => {
+    expect run_command("score triangle {limits} --right 26 --tasters 60").stdout
+      .contains("would be 7.75%")
+    expect run_command("score triangle {limits} --right 26 --tasters 12 --rounds 5") == printed("""
+      Triangle test: pick the odd cup from three. A guess is right 1 time in 3.
+      Right answers: 26 of 60, from 12 tasters
+
+      Evidence of a difference: no
+        If nobody could tell, the chance of 26 or more right
+        would be 6.81%, which is over your limit of 5%.
+      Evidence of similarity: no
+        If 30% of people could tell, the chance of 26 or fewer right
+        would be 18.7%, which is over your limit of 10%.
+
+      Conclusion: undecided
+        No difference was shown, but that doesn't show that the oils are alike.
+      """)
+  })
+}
+
+test "a count over several rounds may be as high as the number of trays" with scenarios {
+  with_tool(() => {
+    command = "score triangle {limits} --tasters 1"
+    expect run_command("{command} --rounds 3 --right 3").stdout
+      .contains("Right answers: 3 of 3, from 1 taster\n")
+    expect run_command("{command} --rounds 3 --right 4")
+      == refused("--right is more than --tasters times --rounds")
+    expect run_command("{command} --rounds fewest --right 1").exit_code == 2
   })
 }

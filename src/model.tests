@@ -80,8 +80,11 @@ pub fn figure(some_counts: [Integer], all_counts: [Integer]) -> Text {
 }
 
 pub fn Question.verdict(self, tasters: Int, right: Int) -> Str {
-  alike = @scores(0, tasters)
-  unlike = @scores(@noticers, tasters)
+  @judge(@scores(0, tasters), @scores(@noticers, tasters), right)
+}
+
+// The verdict, given the chance of each score if nobody can tell, and if too many can.
+pub fn Question.judge(self, alike: [Integer], unlike: [Integer], right: Int) -> Str {
   if is_rare(alike[right..], alike, @false_alarm) { return "different" }
   if is_rare(unlike[..right + 1], unlike, @miss) { "similar enough" } else { "undecided" }
 }

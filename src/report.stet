@@ -43,9 +43,15 @@ fn explain_verdict(design: Design, findings: Findings) -> Text {
 }
 
 pub fn describe_findings(design: Design, score: Score, findings: Findings) -> Text {
+  source = if design.rounds == 1 {
+    ""
+  } else {
+    ", from {score.trays.size.with_noun("taster", "tasters")}"
+  }
+
   """
     {introduce(design.method)}
-    Right answers: {score.right} of {score.tasters}
+    Right answers: {score.right} of {score.trays.sum()}{source}
 
     Evidence of a difference: {yes_or_no(findings.difference)}
       If nobody could tell, the chance of {score.right} or more right

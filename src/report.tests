@@ -22,7 +22,7 @@ test "each chance in a score's report is the model's, under its own heading" (
   is_similar = if model.is_rare(unlike[..right + 1], unlike, miss) { "yes" } else { "no" }
 
   design = design_for(question)
-  score = Score { tasters, right }
+  score = Score.full(tasters, right)
   expect describe_findings(design, score, verdict.weigh(design, score)).contains("""
     Right answers: {right} of {tasters}
 

@@ -125,7 +125,7 @@ pub table answer_form(method: Method) -> Str {
 pub data Results { trials: List<Trial>, unanswered: Size }
 
 pub fn Results.score(self) -> Score {
-  Score { tasters: @trials.size, right: @trials.count(trial => trial.is_right) }
+  Score.full(@trials.size, @trials.count(trial => trial.is_right))
 }
 
 // False if dropouts or a sheet made by hand left some orders with more answers than others.

@@ -86,7 +86,7 @@ test "a sheet may have been through a spreadsheet" {
     + "404 + 303;Amina;aabb;101;202;303;404;\"bitter; green\"\r\n"
     + ";;;;;;;\r\n"
     + "101+202;يوسف;ABAB;101;202;303;404;\r\n"
-  expect read(:tetrad, text).score() == Score { tasters: 2, right: 1 }
+  expect read(:tetrad, text).score() == Score.full(2, 1)
 
   codes: List<Text> = ["101", "202", "303", "404"]
   expect rows_in(:tetrad, text) == [
@@ -123,17 +123,17 @@ test "an empty row is skipped, wherever it is and however many cells it has" {
     "{plain_header}\n,,\n{plain_row}\n",
     ",,,,\n{plain_header}\n{plain_row}\n",
   )
-  expect read(:duo_trio, text).score() == Score { tasters: 1, right: 1 }
+  expect read(:duo_trio, text).score() == Score.full(1, 1)
 }
 
 test "what's in an added column isn't taken for the separator" {
   text = "{plain_header},amer;piquant;fruité;vert;mûr;rance\n{plain_row},amer;vert\n"
-  expect read(:duo_trio, text).score() == Score { tasters: 1, right: 1 }
+  expect read(:duo_trio, text).score() == Score.full(1, 1)
 }
 
 test "added columns may share a name" {
   text = "{plain_header},notes,notes\n{plain_row},bitter,green\n"
-  expect read(:duo_trio, text).score() == Score { tasters: 1, right: 1 }
+  expect read(:duo_trio, text).score() == Score.full(1, 1)
 }
 
 fn saved(rows: [List<Text>], separator: csv.Separator) -> Text {
@@ -227,7 +227,7 @@ test "wherever quotes are typed, a sheet is either refused or has all of its ans
 test "a note of several lines is accepted, even if it mentions an order" {
   note = each("bitter, green, almond,\nartichoke, tomato, pepper", "served late,\nA:AB")
   text = "{plain_header},notes\n{plain_row},\"{note}\"\n"
-  expect read(:duo_trio, text).score() == Score { tasters: 1, right: 1 }
+  expect read(:duo_trio, text).score() == Score.full(1, 1)
 }
 
 fn sheet_for(first: Str, second: Str) -> Text {
@@ -258,7 +258,7 @@ test "two cups' codes can't differ only in what nobody can see" {
 
 test "a direction mark doesn't spoil a heading, an order, an answer or an empty row" {
   text = "\u{200f}{plain_header}\n1,\u{200e}A:AB,101,202,101\u{200f}\n\u{200f},,,,\n"
-  expect read(:duo_trio, text).score() == Score { tasters: 1, right: 1 }
+  expect read(:duo_trio, text).score() == Score.full(1, 1)
 }
 
 // What a sheet comes to: its results, or else why it's refused.
@@ -313,7 +313,7 @@ test "tasters whose names look different both count" {
     ("1", "١"),
     ("01", "١"),
   )
-  expect read(:duo_trio, sheet_for(first, second)).score() == Score { tasters: 2, right: 2 }
+  expect read(:duo_trio, sheet_for(first, second)).score() == Score.full(2, 2)
 }
 
 test "a tetrad's answer is two different cups" {
@@ -369,7 +369,7 @@ test "a damaged sheet is read or refused, and never gains a taster" (position: u
 test "a tray that was printed twice has to be there twice" {
   twice = "{plain_header}\n{plain_row}\n2,A:AB,101,202,\n"
   printed = rows_in(:duo_trio, twice)
-  expect read(:duo_trio, twice, printed).score() == Score { tasters: 1, right: 1 }
+  expect read(:duo_trio, twice, printed).score() == Score.full(1, 1)
   expect read(:duo_trio, "{twice}3,A:AB,101,202,", printed) fails :once_too_often(4)
 
   (kept, gone) = each(("1", "2"), ("2", "1"), ("Amina", "1"))

@@ -1,5 +1,5 @@
 // What a finished tasting shows.
-import ./binomial { Tally, all_ways, ways_at_least, ways_at_most }
+import ./binomial { Tally, all_ways, ways_at_least }
 import ./design { Design }
 import ./percent { Chance }
 
@@ -9,7 +9,13 @@ pub table Verdict | text: Str {
   undecided       | "undecided"
 }
 
-pub data Score { tasters: Int, right: Int } where 0 <= right <= tasters
+// How many trays each taster answered, and how many of all those answers were right.
+pub data Score { trays: List<Size>, right: Int } where 0 <= right <= trays.sum()
+
+// The score of a panel that left no tray out.
+pub fn Score.full(tasters: Size, right: Int, rounds: Size = 1) -> Score {
+  Score { trays: List.filled(tasters, rounds), right }
+}
 
 // The chance of so extreme a score, and whether that's small enough to count.
 pub data Evidence { chance: Chance, is_enough: Bool }
@@ -25,8 +31,8 @@ table decide(shows_difference: Bool, shows_similarity: Bool) -> Verdict {
 }
 
 pub fn weigh(design: Design, score: Score) -> Findings {
-  spec shows_difference = design.shows_difference(score.tasters, score.right)
-  spec shows_similarity = design.shows_similarity(score.tasters, score.right)
+  spec shows_difference = design.shows_difference(score.trays.sum(), score.right)
+  spec shows_similarity = design.shows_similarity(score.trays, score.right)
   claim result.difference.is_enough == shows_difference
   claim result.similarity.is_enough == shows_similarity
   claim (result.verdict == :different) == shows_difference
@@ -34,18 +40,24 @@ pub fn weigh(design: Design, score: Score) -> Findings {
 
   // The chance that guessers score this high.
   claim result.difference.chance.is_exactly(
-    ways_at_least(design.guessing, score.tasters, score.right),
-    all_ways(design.guessing, score.tasters),
+    ways_at_least(design.guessing, score.trays.sum(), score.right),
+    all_ways(design.guessing, score.trays.sum()),
   )
 
   // The chance of a score this low if too many can tell.
   claim result.similarity.chance.is_exactly(
-    ways_at_most(design.noticing, score.tasters, score.right),
-    all_ways(design.noticing, score.tasters),
+    design.crowd.ways_at_most(score.trays, score.right),
+    design.crowd.all_ways(score.trays),
   )
 
-  this_high = Tally.of(design.guessing, score.tasters, score.right).at_least()
-  this_low = Tally.of(design.noticing, score.tasters, score.right).at_most()
+  this_high = Tally.of(design.guessing, score.trays.sum(), score.right).at_least()
+  this_low = if score.trays.all(count => count == 1) {
+    // These answers are independent, which is far quicker for a large panel.
+    Tally.of(design.noticing, score.trays.size, score.right).at_most()
+  } else {
+    design.crowd.at_most(score.trays, score.right)
+  }
+
   difference = Evidence { is_enough: this_high.meets(design.false_alarm), chance: this_high }
   similarity = Evidence { is_enough: this_low.meets(design.miss), chance: this_low }
   Findings { verdict: decide(difference.is_enough, similarity.is_enough), difference, similarity }

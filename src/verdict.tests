@@ -1,10 +1,11 @@
+import big { Integer }
 import ./model { Question }
 import ./samples { design_for, stated }
 
 type SmallPanel = Int where 0 <= it <= 30
 
 fn verdict_on(design: Design, tasters: Int, right: Int) -> Verdict {
-  weigh(design, Score { tasters, right }).verdict
+  weigh(design, Score.full(tasters, right)).verdict
 }
 
 test "every score gets the model's verdict" (question: Question, tasters: SmallPanel) {
@@ -40,7 +41,7 @@ test "a chance that equals its limit is within it" {
 }
 
 test "a small but real difference is a difference" {
-  findings = weigh(stated(:triangle, "5%", "5%", "30%"), Score { tasters: 300, right: 120 })
+  findings = weigh(stated(:triangle, "5%", "5%", "30%"), Score.full(300, 120))
   expect findings.similarity.is_enough and findings.verdict == :different
 }
 
@@ -54,4 +55,24 @@ test "oils that too many can tell apart seldom pass as similar, however many tha
     .filled_by(tasters + 1, right => right)
     .filter(right => verdict_on(design_for(question), tasters, right) == :similar)
   expect model.is_rare(passing.map(right => chances[right]), chances, question.miss)
+}
+
+test "however many trays each taster answers, the verdicts are the model's, and false passes are rare" (
+  question: Question,
+  tasting: model.SmallTasting,
+  true_share: model.WholeShare,
+) {
+  design = design_for(question, 5)
+  trays = tasting.map(count => Size(count))
+  alike = question.totals(0, trays)
+  unlike = question.totals(question.noticers, trays)
+  chances = question.totals(max(true_share, question.noticers), trays)
+  var passing = List<Integer>()
+  for right, chance in chances {
+    verdict = weigh(design, Score { trays, right }).verdict
+    expect verdict.text == question.judge(alike, unlike, right)
+    if verdict == :similar { passing.push(chance) }
+  }
+
+  expect model.is_rare(passing, chances, question.miss)
 }
