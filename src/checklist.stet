@@ -25,7 +25,7 @@ pub spec fn has_only_printed_trays(rows: [Row], printed: [Row]) -> Bool {
 pub type Mismatch =
   | unprinted(line: Int)
   | once_too_often(line: Int)
-  | missing(count: Int, taster: Text)  // `taster` is the number that one of them was printed with.
+  | missing(count: Int, example: Row)  // `example` is the row that one of them was printed in.
 
 // The rows that were printed, and how many of each tray have yet to be found on the filled sheet.
 pub type Checklist {
@@ -64,14 +64,14 @@ pub fn Checklist.tick(edit self, row: Row, line: Int) {
 }
 
 // Fails if any tray hasn't been ticked.
-pub fn Checklist.finish(self, is_on_sheet: fn(Str) -> Bool) {
+pub fn Checklist.finish(self, is_on_sheet: fn(Row) -> Bool) {
   claim succeeds == has_printed_trays(@ticked, @printed)
 
   absent = @printed.filter(row => @left[tray_of(row)] > 0)
 
   // If a tray was printed for two tasters, the one to name is the one whose row has gone.
-  example = absent.min_by(row => is_on_sheet(row.taster)) else return
-  fail Mismatch.missing(@left.values().sum(), example.taster)
+  example = absent.min_by(row => is_on_sheet(row)) else return
+  fail Mismatch.missing(@left.values().sum(), example)
 }
 
 // The top of a sheet that has the printed trays has none too many.

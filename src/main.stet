@@ -187,29 +187,42 @@ fn run_orders(method: Method, serving: Serving) {
     """)
 }
 
-fn explain(mismatch: Mismatch) -> Text {
+// Says whom a row was printed for.
+fn recipient(row: Row, rounds: Rounds) -> Text {
+  if rounds > 1 and row.round is some(round) {
+    "taster {row.name} in round {round}"
+  } else {
+    "taster {row.name}"
+  }
+}
+
+fn explain(mismatch: Mismatch, rounds: Rounds) -> Text {
   problem = match mismatch {
     :unprinted(line) => "line {line}: no tray was printed with this order and these codes"
     :once_too_often(line) => "line {line}: this tray is on the sheet more often than it was printed"
-    :missing(1, taster) => "the sheet is missing 1 tray, which was printed for taster {taster}"
-    :missing(count, taster) =>
-      "the sheet is missing {count} trays, including the one printed for taster {taster}"
+    :missing(1, row) =>
+      "the sheet is missing 1 tray, which was printed for {recipient(row, rounds)}"
+    :missing(count, row) =>
+      "the sheet is missing {count} trays, including the one printed for {recipient(row, rounds)}"
   }
 
-  "{problem}, or else --seed or --tasters is wrong"
+  options = if rounds == 1 { "--seed or --tasters" } else { "--rounds, --seed or --tasters" }
+  "{problem}, or else {options} is wrong"
 }
 
-fn load_sheet(method: Method, file: cli.FileOrDash, take printed: List<Row>?) -> sheet.Results {
+fn load_sheet(design: Design, file: cli.FileOrDash, take printed: List<Row>?) -> sheet.Results {
   bytes = io.reader_or_stdin(file.path()).read_all() catch e {
     fail Refusal { exit_code: 2, message: "{e}" }
   }
 
   text = bytes.utf8()
     else fail Refusal { exit_code: 1, message: "the sheet must be saved as CSV in UTF-8" }
-  results = sheet.read(method, text, printed) catch e {
+  results = sheet.read(design.method, text, printed, design.rounds) catch e {
     message = match e {
       sheet.Mistake(mistake) => "line {mistake.line}: {mistake.message}"
-      Mismatch(mismatch) => explain(mismatch)
+      Mismatch(mismatch) => explain(mismatch, design.rounds)
+      sheet.Gap(gap) =>
+        "{gap.name} has no row for round {gap.round}, so a row is missing or a name is misspelled"
     }
 
     fail Refusal { exit_code: 1, message }
@@ -242,8 +255,10 @@ fn run_score(design: Design, answers: Answers) {
     } else {
       any io.Reader.read_all(_, _) returned bytes {
         bytes.utf8() is some(text)
-          and if sheet.rows_in(design.method, text) returns rows {
-            sheet.can_be_trusted(design.method, rows)
+          and if sheet.rows_in(design.method, text, design.rounds) returns rows {
+            sheet.can_be_trusted(design.method, design.rounds, rows)
+              and sheet.is_complete(design.rounds, rows)
+              and sheet.has_trays_of(score.trays, rows)
               and score.trays.sum() == rows.count(row => row.is_answered())
               and score.right == rows.count(row => row.is_right(design.method))
           }
@@ -258,10 +273,11 @@ fn run_score(design: Design, answers: Answers) {
         and answers.tasters is some(tasters)
         and any io.Reader.read_all(_, _) returned bytes {
           bytes.utf8() is some(text)
-            and if sheet.rows_in(design.method, text) returns rows
+            and if sheet.rows_in(design.method, text, design.rounds) returns rows
                 and sheet.rows_in(
                   design.method,
-                  sheet.write(design.method, tasters, seed),
+                  sheet.write(design.method, tasters, seed, design.rounds),
+                  design.rounds,
                 ) returns printed {
                   checklist.has_printed_trays(rows, printed)
                 }
@@ -280,16 +296,17 @@ fn run_score(design: Design, answers: Answers) {
   check_size(answers.tasters, max_tasters(design.rounds))
   match (answers.sheet, answers.right, answers.tasters) {
     (some(file), none, _) => {
-      if design.rounds > 1 { fail cli.invalid("tasters", "a sheet can't have rounds yet") }
       printed = match (answers.tasters, answers.seed) {
-        (some(tasters), some(seed)) => some(sheet.printed_rows(design.method, tasters, seed))
+        (some(tasters), some(seed)) =>
+          some(sheet.printed_rows(design.method, tasters, seed, design.rounds))
         (none, none) => none
         else => fail cli.invalid("tasters", "to check a sheet, give both --seed and --tasters")
       }
 
-      results = load_sheet(design.method, file, printed)
+      results = load_sheet(design, file, printed)
       print_findings(design, results.score())
-      for caution in report.cautions(design.method, results) { Console.print("\n{caution}") }
+      for caution in report.cautions(design, results) { Console.print("\n{caution}") }
+      if design.rounds > 1 { Console.print("\n{report.describe_tasters(results)}") }
       if answers.seed is none { io.print_error(unchecked_notice) }
     }
     (none, some(right), some(tasters)) => {

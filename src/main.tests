@@ -380,7 +380,7 @@ test "a checked sheet is refused by its first bad row, of whichever kind" with s
     ),
     (
       "2,B:AB,193,463,\n3,B:AB,193,463,193",
-      "line 4: this taster is also on line 3, and may only taste once",
+      "line 4: this taster is also on line 3, and may only taste once without --rounds",
     ),
     (
       "3, a:ab ,193\u{200f}, 463,",
@@ -621,5 +621,100 @@ test "a count over several rounds may be as high as the number of trays" with sc
     expect run_command("{command} --rounds 3 --right 4")
       == refused("--right is more than --tasters times --rounds")
     expect run_command("{command} --rounds fewest --right 1").exit_code == 2
+  })
+}
+
+test "a sheet of several rounds is scored by the trays that each taster answered" with scenarios {
+  text = """
+    taster,round,order,cup1,cup2,cup3,answer
+    Amina,1,AAB,604,331,520,520
+    AMINA,2,BAB,178,224,841,178
+    Amina,3,AAB,143,769,838,143
+    Driss,1,BBA,240,221,255,240
+    Driss,2,ABB,985,926,483,
+    Driss,3,BBA,795,716,662,795
+    Nadia,1,ABA,631,258,532,631
+    Nadia,2,BAB,603,259,699,603
+    Nadia,3,ABB,562,821,927,821
+    Omar,1,BAA,774,216,138,
+    Omar,2,ABA,984,898,295,
+    Omar,3,AAB,653,840,192,
+    Salma,1,ABB,686,701,354,701
+    Salma,2,BAA,418,719,928,418
+    Salma,3,ABA,856,342,971,342
+    """
+  with_tool(() => {
+    write_file("sheet.csv", text)
+    expect run_command(
+      "score triangle --alpha 5% --beta 10% --pd 50% sheet.csv --seed 7 --tasters 5 --rounds 3"
+    )
+      == printed("""
+        Triangle test: pick the odd cup from three. A guess is right 1 time in 3.
+        Right answers: 3 of 11, from 4 tasters
+
+        Evidence of a difference: no
+          If nobody could tell, the chance of 3 or more right
+          would be 76.59%, which is over your limit of 5%.
+        Evidence of similarity: yes
+          If 50% of people could tell, the chance of 3 or fewer right
+          would be 4.58%, which is within your limit of 10%.
+
+        Conclusion: similar enough
+          Fewer than 50% of people can tell the oils apart.
+
+        Left out: 4 trays with no answer.
+          That's only fair if they didn't taste. Anyone who tasted has to answer, even by guessing.
+
+        By taster:
+          Amina: 1 of 3
+          Driss: 0 of 2
+          Nadia: 0 of 3
+          Omar: 0 of 0
+          Salma: 2 of 3
+        """)
+  })
+}
+
+const five_of_six = """
+  taster,round,order,cup1,cup2,answer
+  Amina,1,B:BA,154,194,154
+  Driss,1,A:BA,463,237,463
+  Salma,1,A:AB,587,758,587
+  Amina,2,B:AB,945,892,945
+  Salma,2,A:BA,331,520,331
+  """
+
+test "a sheet of several rounds is refused by a bad row, or else a missing tray, or else a gap"
+    with scenarios {
+  check = "--rounds 2 --seed 7 --tasters 3"
+  gap = "Driss has no row for round 2, so a row is missing or a name is misspelled"
+  or_else = "or else --rounds, --seed or --tasters is wrong"
+  (row, options, message) = each(
+    ("Dris,2,A:AB,506,605,506", check, gap),
+    ("", "--rounds 2", gap),
+    (
+      "",
+      check,
+      "the sheet is missing 1 tray, which was printed for taster 2 in round 2, {or_else}",
+    ),
+    (
+      "Dris,2,A:AB,605,506,506",
+      check,
+      "line 7: no tray was printed with this order and these codes, {or_else}",
+    ),
+    (
+      "Amina,2,A:AB,506,605,506",
+      "--rounds 2",
+      "line 7: this taster is also on line 5, and may only taste once in each round",
+    ),
+    (
+      "Driss,2,A:AB,506,605,506",
+      "",
+      "line 5: this taster is also on line 2, and may only taste once without --rounds",
+    ),
+  )
+  with_tool(() => {
+    expect run_command("score duo-trio {limits} - {options}", input: "{five_of_six}\n{row}")
+      == sheet_refused(message)
   })
 }

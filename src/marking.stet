@@ -1,8 +1,15 @@
 // Whether one taster's row on a filled sheet is right, wrong, unanswered or not to be trusted.
 import ./method { Answer, Method, Order }
 
-// What a row says. `picks` are the codes in its answer, and there are none if that's blank.
-pub data Row { taster: Text, order: Text, codes: List<Text>, picks: List<Text> }
+// What a row says.
+pub data Row {
+  name: Text,    // The taster, as this row spells them.
+  taster: Text,  // The same for all spellings of one name.
+  round: Int?,   // This is none if it isn't written as a number.
+  order: Text,
+  codes: List<Text>,
+  picks: List<Text>,  // The codes in its answer. There are none if that's blank.
+}
 
 // One taster's answer, and the order that it was about.
 pub data Trial { order: Order, is_right: Bool }

@@ -66,16 +66,17 @@ pub fn describe_findings(design: Design, score: Score, findings: Findings) -> Te
 }
 
 // Lists what about a sheet could make its odds wrong.
-pub fn cautions(method: Method, results: Results) -> List<Text> {
+pub fn cautions(design: Design, results: Results) -> List<Text> {
   var notes = List<Text>()
   if results.unanswered > 0 {
+    noun = if design.rounds == 1 { "taster" } else { "tray" }
     notes.push("""
-      Left out: {results.unanswered.with_noun("taster", "tasters")} with no answer.
+      Left out: {results.unanswered.with_noun(noun, "{noun}s")} with no answer.
         That's only fair if they didn't taste. Anyone who tasted has to answer, even by guessing.
       """)
   }
 
-  if not results.is_balanced(method) {
+  if not results.is_balanced(design.method) {
     notes.push("""
       Caution: the serving orders that were answered aren't balanced.
         If tasters tend to favor one position, that could sway the result.
@@ -83,6 +84,11 @@ pub fn cautions(method: Method, results: Results) -> List<Text> {
   }
 
   notes
+}
+
+pub fn describe_tasters(results: Results) -> Text {
+  lines = results.tasters.map((_, taster) => "  {taster.name}: {taster.right} of {taster.answered}")
+  "By taster:\n{lines.join("\n")}"
 }
 
 fn describe_thresholds(panel: Panel) -> Text {

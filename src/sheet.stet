@@ -7,7 +7,7 @@ import unicode
 import ./checklist { Checklist, Mismatch, has_printed_trays }
 import ./design { Rounds }
 import ./grid { Line }
-import ./marking { Flaw, Row, Trial, has_no_repeats }
+import ./marking { Flaw, Row, Trial }
 import ./method { Method, Order }
 import ./panel { max_tasters }
 import ./serving
@@ -21,7 +21,7 @@ fn cup_columns(method: Method) -> List<Text> {
   List.filled_by(method.cup_count, at => "cup{at + 1}")
 }
 
-fn columns(method: Method, rounds: Rounds = 1) -> List<Text> {
+fn columns(method: Method, rounds: Rounds) -> List<Text> {
   var names: List<Text> = ["taster", "order"]
   if rounds > 1 { names.insert(1, "round") }
   names.append(cup_columns(method))
@@ -122,10 +122,17 @@ pub table answer_form(method: Method) -> Str {
   :duo_trio => "the code of the cup that matches the reference"
 }
 
-pub data Results { trials: List<Trial>, unanswered: Size }
+// One person's part in a tasting.
+pub data Taster { name: Text, answered: Size = 0, right: Size = 0 }
+
+// `tasters` is in the order of their first rows, and its keys are the rows' `taster`.
+pub data Results { trials: List<Trial>, unanswered: Size, tasters: Map<Text, Taster> }
 
 pub fn Results.score(self) -> Score {
-  Score.full(@trials.size, @trials.count(trial => trial.is_right))
+  Score {
+    trays: @tasters.values().map(taster => taster.answered).filter(count => count > 0),
+    right: @trials.count(trial => trial.is_right),
+  }
 }
 
 // False if dropouts or a sheet made by hand left some orders with more answers than others.
@@ -144,77 +151,137 @@ pub fn Results.is_balanced(self, method: Method) -> Bool {
 // What's wrong with a sheet, and where.
 pub data Mistake { line: Int, message: Text }
 
+// A round for which a taster has no row.
+pub data Gap { name: Text, round: Int }
+
 // The rows of a sheet that aren't empty, read all at once and not checked.
-pub fn rows_in(method: Method, text: Str) -> List<Row> {
-  separator = grid.find_separator(text, columns(method))
+pub fn rows_in(method: Method, text: Str, rounds: Rounds = 1) -> List<Row> {
+  separator = grid.find_separator(text, columns(method, rounds))
   table = csv.rows(text, separator).filter(cells => grid.is_filled(cells))
   header = table.first() else return []
   names = grid.column_names(header)
-  table[1..].map(cells => tidy_row(method, names, cells))
+  table[1..].map(cells => tidy_row(method, rounds, names, cells))
 }
 
 // The rows that `write` prints, read just as those of a filled sheet are.
-pub fn printed_rows(method: Method, tasters: Size, seed: u64) -> List<Row> {
-  rows_in(method, write(method, tasters, seed)) catch _ { panic("a printed sheet is valid CSV") }
+pub fn printed_rows(method: Method, tasters: Size, seed: u64, rounds: Rounds) -> List<Row> {
+  rows_in(method, write(method, tasters, seed, rounds), rounds) catch _ {
+    panic("a printed sheet is valid CSV")
+  }
 }
 
-// True if every row is clear, and no two are for the same taster.
-pub spec fn can_be_trusted(method: Method, rows: [Row]) -> Bool {
-  every row in rows { row.is_clear(method) } and has_no_repeats(rows.map(row => row.taster))
+// True if the row is for one of the tasting's rounds.
+spec fn has_known_round(row: Row, rounds: Int) -> Bool {
+  row.round is some(round) and 1 <= round <= rounds
 }
 
-// True if each row is counted once: as right, as wrong or as unanswered.
+// True if every row is clear, and no two are for the same taster and round.
+pub spec fn can_be_trusted(method: Method, rounds: Int, rows: [Row]) -> Bool {
+  every row in rows { row.is_clear(method) and has_known_round(row, rounds) }
+    and every later in 0..rows.size {
+      every earlier in 0..later {
+        rows[earlier].taster != rows[later].taster or rows[earlier].round != rows[later].round
+      }
+    }
+}
+
+// True if everyone on the sheet has a row for every round.
+pub spec fn is_complete(rounds: Int, rows: [Row]) -> Bool {
+  every row in rows {
+    every round in 1..=rounds {
+      any other in rows { other.taster == row.taster and other.round == round }
+    }
+  }
+}
+
+// Everyone on the sheet, once each, in the order of their first rows.
+spec fn tasters_in(rows: [Row]) -> [Text] {
+  last = rows.last() else return []
+  earlier = tasters_in(rows[..rows.size - 1])
+  if earlier.has(last.taster) { earlier } else { earlier + [last.taster] }
+}
+
+spec fn answers_from(taster: Text, rows: [Row]) -> Int {
+  rows.count(row => row.taster == taster and row.is_answered())
+}
+
+// True if `trays` has how many rows each taster answered, for those who answered any.
+pub spec fn has_trays_of(trays: [Size], rows: [Row]) -> Bool {
+  trays == tasters_in(rows).map(taster => answers_from(taster, rows)).filter(count => count > 0)
+}
+
+// True if each row is counted once: as right, as wrong or as unanswered, and for its own taster.
 pub spec fn Results.counts(self, method: Method, rows: [Row]) -> Bool {
   @trials.map(trial => trial.order.spelling())
       == rows.filter(row => row.is_answered()).map(row => copy row.order.bytes)
     and @trials.size == rows.count(row => row.is_answered())
     and @trials.count(trial => trial.is_right) == rows.count(row => row.is_right(method))
     and @unanswered == rows.size - @trials.size
+    and @tasters.keys() == tasters_in(rows)
+    and @tasters.values().sum(taster => taster.answered) == @trials.size
+    and every key, taster in @tasters { taster.answered == answers_from(key, rows) }
 }
 
 // Reads a sheet that has been filled in. One mistake refuses all of it, since skipping a row or
 // guessing at it could change the conclusion. If the rows that were printed are given, the sheet
 // must have just their trays.
-pub fn read(method: Method, text: Str, take printed: List<Row>? = none) -> Results {
+pub fn read(
+  method: Method,
+  text: Str,
+  take printed: List<Row>? = none,
+  rounds: Rounds = 1,
+) -> Results {
   // `rows_in` fails on broken CSV, so the next claim would say nothing about that.
   claim if succeeds {
-    csv.is_table(csv.without_bom(text, true), grid.find_separator(text, columns(method)), no_limit)
+    csv.is_table(
+      csv.without_bom(text, true),
+      grid.find_separator(text, columns(method, rounds)),
+      no_limit,
+    )
   }
 
-  claim if succeeds and rows_in(method, text) returns rows {
-    can_be_trusted(method, rows) and result.counts(method, rows)
+  claim if succeeds and rows_in(method, text, rounds) returns rows {
+    can_be_trusted(method, rounds, rows)
+      and is_complete(rounds, rows)
+      and result.counts(method, rows)
   }
 
-  claim if succeeds { result.trials.size + result.unanswered <= 20_000 }
+  spec largest = if rounds == 1 { 20_000 } else { 100 }
+  claim if succeeds {
+    result.tasters.size <= largest and result.trials.size + result.unanswered <= largest * rounds
+  }
 
   // A sheet is scored only if it has the printed trays, and then it's never refused over them.
-  claim if printed is some(original) and rows_in(method, text) returns rows {
+  claim if printed is some(original) and rows_in(method, text, rounds) returns rows {
     if has_printed_trays(rows, original) { never (fails Mismatch) } else { fails }
   }
 
   check_for_damage(text)
-  separator = grid.find_separator(text, columns(method))
+  separator = grid.find_separator(text, columns(method, rounds))
   lines = grid.filled_lines(text, separator) catch e {
     fail Mistake { line: e.line, message: "{e.kind.message()}" }
   }
 
-  check_quotes(method, lines, separator)
+  check_quotes(method, rounds, lines, separator)
   header = lines.first() else Line { number: 1, cells: [] }
   names = grid.column_names(header.cells)
-  check_columns(method, names, header.number)
-  if lines[1..].get(max_tasters(1)) is some(extra) {
+  check_columns(method, rounds, names, header.number)
+  most = max_tasters(rounds)
+  if lines[1..].get(most * rounds) is some(extra) {
+    in_rows = if rounds == 1 { "" } else { ", which for {rounds} rounds is {most * rounds} rows" }
     fail Mistake {
       line: extra.number,
-      message: "a sheet can't have more than {max_tasters(1)} tasters",
+      message: "a sheet can't have more than {most} tasters{in_rows}",
     }
   }
 
-  var register = Register(method), to_find = printed.map(rows => Checklist(rows))
-  spec all_rows = lines[1..].map(line => tidy_row(method, names, line.cells))
-  prove if rows_in(method, text) returns rows { rows == all_rows }
+  var register = Register(method, rounds), to_find = printed.map(rows => Checklist(rows))
+  spec all_rows = lines[1..].map(line => tidy_row(method, rounds, names, line.cells))
+  prove if rows_in(method, text, rounds) returns rows { rows == all_rows }
   for at, line in lines[1..] {
-    invariant register.method == method
-    invariant register.rows == lines[1..][..at].map(done => tidy_row(method, names, done.cells))
+    invariant register.method == method and register.rounds == rounds
+    invariant register.rows
+      == lines[1..][..at].map(done => tidy_row(method, rounds, names, done.cells))
     invariant to_find?.printed == printed
     invariant if to_find is some(trays) { trays.ticked == register.rows }
 
@@ -225,7 +292,7 @@ pub fn read(method: Method, text: Str, take printed: List<Row>? = none) -> Resul
       }
     }
 
-    row = tidy_row(method, names, line.cells)
+    row = tidy_row(method, rounds, names, line.cells)
     register.add(row, line.number)
     if edit to_find is some(trays) {
       prove register.rows == all_rows[..at + 1]
@@ -234,9 +301,13 @@ pub fn read(method: Method, text: Str, take printed: List<Row>? = none) -> Resul
     }
   }
 
-  if to_find is some(trays) { trays.finish(taster => register.first_lines.has(taster)) }
+  if to_find is some(trays) {
+    trays.finish(row => register.lines.has((row.taster, row.round)))
+  }
 
-  prove if rows_in(method, text) returns rows { rows == register.rows }
+  register.check_for_gaps()
+
+  prove if rows_in(method, text, rounds) returns rows { rows == register.rows }
   register.results
 }
 
@@ -251,9 +322,9 @@ fn check_for_damage(text: Str) {
 }
 
 // To CSV, two stray quotes, such as ditto marks, make one cell of all the rows between them.
-fn check_quotes(method: Method, lines: [Line], separator: csv.Separator) {
+fn check_quotes(method: Method, rounds: Rounds, lines: [Line], separator: csv.Separator) {
   for line in lines {
-    if line.cells.any(text => holds_a_row(method, text, separator)) {
+    if line.cells.any(text => holds_a_row(method, rounds, text, separator)) {
       fail Mistake {
         line: line.number,
         message: "a quote isn't closed on this line, so another taster's row is inside its cell",
@@ -263,17 +334,18 @@ fn check_quotes(method: Method, lines: [Line], separator: csv.Separator) {
 }
 
 // A note may have several lines too, but not a whole row's cells with a serving order among them.
-fn holds_a_row(method: Method, text: Str, separator: csv.Separator) -> Bool {
+fn holds_a_row(method: Method, rounds: Rounds, text: Str, separator: csv.Separator) -> Bool {
   if not text.has('\n') { return false }
 
   pieces = text.lines()
     .flat_map(line => line.split(separator).map(piece => grid.as_seen(piece).upper_ascii()))
-  pieces.size >= columns(method).size and method.orders().any(order => pieces.has(order.text()))
+  pieces.size >= columns(method, rounds).size
+    and method.orders().any(order => pieces.has(order.text()))
 }
 
 // Each column that's read has to be there just once. The others may have any names.
-fn check_columns(method: Method, names: [Text], line: Int) {
-  for column in columns(method) {
+fn check_columns(method: Method, rounds: Rounds, names: [Text], line: Int) {
+  for column in columns(method, rounds) {
     match names.count(name => name == column) {
       0 => fail Mistake { line, message: "there's no column named {column}" }
       1 => {}
@@ -285,58 +357,101 @@ fn check_columns(method: Method, names: [Text], line: Int) {
 // The rows that have been counted so far.
 type Register {
   method: Method,
+  rounds: Rounds,
   results: Results,
-  first_lines: Map<Text, Int>,
+  lines: Map<(Text, Int?), Int>,  // The line for each taster and round.
   rows: ProofOnly<List<Row>>,
 }
-  claim can_be_trusted(@method, @rows)
+  claim can_be_trusted(@method, @rounds, @rows)
   claim @results.counts(@method, @rows)
-  claim @first_lines.keys() == @rows.map(row => row.taster)
+  claim @lines.keys() == @rows.map(row => (row.taster, row.round))
 
-fn Register.new(method: Method) -> Register {
+fn Register.new(method: Method, rounds: Rounds) -> Register {
   Register {
     method,
-    results: Results { trials: [], unanswered: 0 },
-    first_lines: Map(),
+    rounds,
+    results: Results { trials: [], unanswered: 0, tasters: Map() },
+    lines: Map(),
     rows: proof_only([]),
   }
 }
 
 fn Register.add(edit self, row: Row, line: Int) {
-  claim succeeds
-    == (row.is_clear(@method) and every earlier in old @rows { earlier.taster != row.taster })
-  claim if succeeds { @rows == old @rows + [row] and @method == old @method }
+  spec is_new = every earlier in (old @rows) {
+    earlier.taster != row.taster or earlier.round != row.round
+  }
 
-  if @first_lines.get(row.taster) is some(first) {
-    fail Mistake { line, message: "this taster is also on line {first}, and may only taste once" }
+  claim succeeds == (row.is_clear(@method) and has_known_round(row, @rounds) and is_new)
+  claim if succeeds {
+    @rows == old @rows + [row] and @method == old @method and @rounds == old @rounds
+  }
+
+  if not (row.round is some(round) and 1 <= round <= @rounds) {
+    fail Mistake {
+      line,
+      message: "the round must be a number from 1 to {@rounds}, in plain digits",
+    }
+  }
+
+  if @lines.get((row.taster, row.round)) is some(first) {
+    limit = if @rounds == 1 { "without --rounds" } else { "in each round" }
+    fail Mistake {
+      line,
+      message: "this taster is also on line {first}, and may only taste once {limit}",
+    }
   }
 
   marked = row.mark(@method) catch flaw {
     fail Mistake { line, message: explain(flaw, @method, row) }
   }
 
+  edit taster = @results.tasters.get_or_insert(row.taster, Taster { name: row.name })
   match take marked {
-    some(trial) => @results.trials.push(trial)
+    some(trial) => {
+      taster.answered += 1
+      taster.right += Int(trial.is_right)
+      @results.trials.push(trial)
+    }
     none => @results.unanswered += 1
   }
 
-  @first_lines[row.taster] = line
+  @lines[(row.taster, row.round)] = line
   @rows = proof_only(@rows + [row])
 }
 
+// Without this check, a misspelled name would count as another person.
+fn Register.check_for_gaps(self) {
+  claim succeeds == is_complete(@rounds, @rows)
+
+  for key, taster in @results.tasters {
+    for round in 1..@rounds + 1 {
+      if not @lines.has((key, round)) { fail Gap { name: taster.name, round } }
+    }
+  }
+}
+
 // Picks out a row's cells, as a person would read them.
-fn tidy_row(method: Method, names: [Text], cells: [Text]) -> Row {
+fn tidy_row(method: Method, rounds: Rounds, names: [Text], cells: [Text]) -> Row {
   answer = cell(names, cells, "answer")
+  name = cell(names, cells, "taster")
   Row {
-    taster: taster_key(cell(names, cells, "taster")),
+    taster: taster_key(name),
+    name,
+    round: if rounds == 1 { 1 } else { plain_number(cell(names, cells, "round")) },
     order: cell(names, cells, "order").upper_ascii(),
-    codes: cup_columns(method).map(name => cell(names, cells, name)),
+    codes: cup_columns(method).map(column => cell(names, cells, column)),
     picks: if answer.is_empty() {
       []
     } else {
       answer.split('+').map(code => copy unicode.trim(code))
     },
   }
+}
+
+// Reads a number only as `write` would print it, so not as 01 or +1.
+fn plain_number(text: Str) -> Int? {
+  number = try text.to_int()
+  if "{number}" == text { number } else { none }
 }
 
 // Two names are one taster's if they differ only in case or in the forms of their letters, such as

@@ -90,8 +90,8 @@ test "a sheet may have been through a spreadsheet" {
 
   codes: List<Text> = ["101", "202", "303", "404"]
   expect rows_in(:tetrad, text) == [
-    Row { taster: "amina", order: "AABB", codes, picks: ["404", "303"] },
-    Row { taster: "يوسف", order: "ABAB", codes, picks: ["101", "202"] },
+    Row { name: "Amina", taster: "amina", round: 1, order: "AABB", codes, picks: ["404", "303"] },
+    Row { name: "يوسف", taster: "يوسف", round: 1, order: "ABAB", codes, picks: ["101", "202"] },
   ]
 }
 
@@ -184,7 +184,10 @@ test "a row that can't be trusted is refused, with its line" {
     ("Omar,AAB,101,303,303,303", "each cup needs a code of its own"),
     ("Omar,AAB,101,,303,303", "each cup needs a code of its own"),
     (",AAB,101,202,303,303", "the taster is blank"),
-    (" AMINA,AAB,101,202,303,303", "this taster is also on line 2, and may only taste once"),
+    (
+      " AMINA,AAB,101,202,303,303",
+      "this taster is also on line 2, and may only taste once without --rounds",
+    ),
   )
   text = "taster,order,cup1,cup2,cup3,answer\nAmina,ABA,404,505,606,505\n{row}\n"
   expect mistake_in(:triangle, text) == "3: {message}"
@@ -246,7 +249,7 @@ test "a taster can't count twice through a difference that nobody can see" {
     ("Safia", "Sa\u{fb01}a"),
   )
   expect mistake_in(:duo_trio, sheet_for(first, second))
-    == "3: this taster is also on line 2, and may only taste once"
+    == "3: this taster is also on line 2, and may only taste once without --rounds"
 }
 
 expect mistake_in(:duo_trio, sheet_for("Amina", "\u{200f}")) == "3: the taster is blank"
@@ -331,7 +334,7 @@ expect mistake_in(:duo_trio, "") == "1: there's no column named taster"
 expect mistake_in(:duo_trio, "taster,order,cup1,cup2,answer\n1,A:AB,101").starts_with("2: ")
 
 test "a column that's missing or repeated is named, whatever the separator" {
-  all = columns(:tetrad)
+  all = columns(:tetrad, 1)
   column = each(all)
   (header, message) = each(
     (all.filter(name => name != column), "there's no column named {column}"),
@@ -373,8 +376,8 @@ test "a tray that was printed twice has to be there twice" {
   expect read(:duo_trio, "{twice}3,A:AB,101,202,", printed) fails :once_too_often(4)
 
   (kept, gone) = each(("1", "2"), ("2", "1"), ("Amina", "1"))
-  expect read(:duo_trio, "{plain_header}\n{kept},A:AB,101,202,", printed) fails :missing(1, taster)
-    and taster == gone
+  expect read(:duo_trio, "{plain_header}\n{kept},A:AB,101,202,", printed) fails :missing(1, row)
+    and row.taster == gone
 }
 
 type SmallPanel = Int where 1 <= it <= 9
