@@ -399,3 +399,99 @@ test "several rounds have the trays of one large round, and go through the taste
 
   expect csv.rows(write(method, tasters, seed, rounds), ',') == expected
 }
+
+test "a printed sheet of several rounds passes its check, and each taster gets their own answers" (
+  method: Method,
+  tasters: SmallPanel,
+  rounds: SeveralRounds,
+  seed: u64,
+) {
+  var rng = random.new(seed), rows = csv.rows(write(method, tasters, seed, rounds), ',')
+  rng.shuffle(edit rows[1..])
+  var expected = Map<Text, Taster>()
+  for edit row in rows[1..] {
+    key = "guest {row[0]}"
+    row[0] = if rng.below(2) == 0 { key } else { key.upper_ascii() }
+    response = Response.all[rng.below(3)]
+    last = row.size - 1
+    row[last] = respond(row[2], row[3..last], response)
+
+    edit taster = expected.get_or_insert(key, Taster { name: row[0] })
+    taster.answered += Int(response != :absent)
+    taster.right += Int(response == :right)
+  }
+
+  text = saved(rows, each(',', ';'))
+  results = read(method, text, printed_rows(method, tasters, seed, rounds), rounds)
+  expect results.tasters.values() == expected.values()
+  expect results.score().trays
+    == expected.values().map(taster => taster.answered).filter(count => count > 0)
+  expect results.score().right == expected.values().sum(taster => taster.right)
+}
+
+// Each entry is a row's taster and round.
+fn sheet_of_rounds(entries: [Str]) -> Text {
+  "taster,round,order,cup1,cup2,answer\n{entries.map(entry => "{entry},A:AB,101,202,101\n").join("")}"
+}
+
+test "a round has to be one of the tasting's, in plain digits" {
+  round = each("", "0", "3", "-1", "02", "+2", "2.0", "٢", "two", "99999999999999999999")
+  expect read(:duo_trio, sheet_of_rounds(["Amina,1", "Amina,{round}"]), rounds: 2) fails Mistake {
+    line: 3,
+    message: "the round must be a number from 1 to 2, in plain digits",
+  }
+}
+
+test "a round and a name are read as they look" {
+  text = sheet_of_rounds([" Amina\u{a0} B\u{200f}, 2\u{200e}", "amina b,1"])
+  expect read(:duo_trio, text, rounds: 2).tasters.values()
+    == [Taster { name: "Amina B", answered: 2, right: 2 }]
+  expect read(:duo_trio, "{text}AMINA B,2,A:AB,101,202,", rounds: 2) fails Mistake { line: 4, .. }
+}
+
+test "the gap that's named is the lowest round of the first taster who has one" {
+  text =
+    sheet_of_rounds(["Amina,3", "Salma,4", "Driss,2", "SALMA,1", "Amina,1", "Amina,2", "Amina,4"])
+  expect read(:duo_trio, text, rounds: 4) fails Gap { name: "Salma", round: 2 }
+}
+
+test "several rounds need one round column, and one round ignores any" {
+  expect read(:duo_trio, "{plain_header}\n{plain_row}", rounds: 2) fails Mistake {
+    line: 1,
+    message: "there's no column named round",
+  }
+
+  text = "{plain_header},round,Round\n{plain_row},7,late"
+  expect read(:duo_trio, text, rounds: 2) fails Mistake {
+    line: 1,
+    message: "more than one column is named round",
+  }
+
+  expect read(:duo_trio, text).score() == Score.full(1, 1)
+}
+
+test "a sheet of several rounds may have 100 tasters, and no more" {
+  entries = List.filled_by(202, at => "{at / 2},{at % 2 + 1}")
+  text = sheet_of_rounds(entries[..200].map(entry => entry[..]))
+  expect read(:duo_trio, text, rounds: 2).score() == Score.full(100, 200, 2)
+  expect read(:duo_trio, text.replace("\n7,2", "\nseven,2"), rounds: 2) fails Gap {
+    name: "7",
+    round: 2,
+  }
+
+  expect read(
+    :duo_trio,
+    sheet_of_rounds(entries.map(entry => entry[..])),
+    rounds: 2,
+  ) fails Mistake {
+    line: 202,
+    message: "a sheet can't have more than 100 tasters, which for 2 rounds is 200 rows",
+  }
+}
+
+test "ditto marks for names don't hide a round" {
+  expect read(:duo_trio, sheet_of_rounds(["\",1", "\",2"]), rounds: 2) fails Mistake {
+    line: 2,
+    message,
+  } and message.starts_with("a quote isn't closed")
+}

@@ -75,3 +75,18 @@ expect_passes() {
 expect_passes triangle '$6 = $3' 6668
 expect_passes tetrad '$7 = $3 "+" $4' 6666
 expect_passes duo-trio '$5 = $3' 10000
+
+# The largest tasting of several rounds, checked with the values that orders says to keep.
+"$PROGRAM" orders triangle --tasters 100 --rounds 25 2> err | awk -F, -v OFS=, 'NR > 1 { $7 = $4 } 1' > sheet.csv
+check=$(sed -n 's/^Keep these values.*: //p' err)
+expect_exit 0 "$PROGRAM" score triangle $limits sheet.csv $check
+expect_text out ' of 2500, from 100 tasters'
+expect_text out 'Conclusion: similar enough'
+[ "$(grep -c '^  [0-9]*: [0-9]* of 25$' out)" = 100 ] || { echo "expected 100 tasters: $(cat out)"; exit 1; }
+
+# The slowest searches over several rounds.
+hard='--false-alarm 5% --miss 5% --noticers 0.12345678901237%'
+expect_exit 2 "$PROGRAM" plan triangle $hard --rounds 25
+expect_text err 'no panel of up to 100'
+expect_exit 2 "$PROGRAM" plan triangle $hard --tasters 100 --rounds fewest
+expect_text err 'more tasters'
