@@ -24,7 +24,7 @@ pub type Design {
   pub readonly crowd: Crowd,        // The same, in the form that tasters with several trays need.
 }
   claim @guessing == @method.guess()
-  claim @crowd.guess == @guessing
+  claim @crowd.guess == @guessing and @crowd.has_odds(@noticing)
   claim @crowd.share.part * all_units == @noticers.units * @crowd.share.whole
   // A wrong answer takes someone who doesn't notice, and who then guesses wrong.
   claim (@noticing.whole - @noticing.part) * all_units * @guessing.whole
@@ -55,6 +55,9 @@ pub fn Design.with_rounds(self, rounds: Rounds) -> Design { Design { ..self, rou
 
 // How many trays each taster has, if none is left out.
 pub spec fn Design.trays_each(self, tasters: Int) -> [Size] {
+  claim result.size == max(tasters, 0) and result.sum() == max(tasters, 0) * @rounds
+  claim every count in result { count == @rounds }
+
   range_list(0, tasters).map(_ => Size(@rounds))
 }
 

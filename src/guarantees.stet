@@ -8,13 +8,13 @@ import ./panel { Panel }
 import ./percent { Percent, is_within }
 import ./verdict { Score, weigh }
 
-// Adds up the cases that give evidence of a difference, among the scores in `low..=tasters`.
-spec fn ways_to_differ(design: Design, odds: Fraction, tasters: Int, low: Int) -> Int {
-  decreases tasters + 1 - low
+// Adds up the cases that give evidence of a difference, among the scores in `low..=trays`.
+spec fn ways_to_differ(design: Design, odds: Fraction, trays: Int, low: Int) -> Int {
+  decreases trays + 1 - low
 
-  if low > tasters { return 0 }
-  here = if design.shows_difference(tasters, low) { ways_exactly(odds, tasters, low) } else { 0 }
-  here + ways_to_differ(design, odds, tasters, low + 1)
+  if low > trays { return 0 }
+  here = if design.shows_difference(trays, low) { ways_exactly(odds, trays, low) } else { 0 }
+  here + ways_to_differ(design, odds, trays, low + 1)
 }
 
 // Adds up the cases that give evidence of similarity, among the scores in `0..=high`.
@@ -33,15 +33,15 @@ spec fn has_too_many_noticers(design: Design, actual: Crowd) -> Bool {
     and design.noticers.units * actual.share.whole <= actual.share.part * percent.all_units
 }
 
-// Whatever the panel's size, oils that nobody can tell apart are seldom called different.
-pub proof fn false_alarms_are_rare(design: Design, tasters: Size) {
+// However many trays are answered, oils that nobody can tell apart are seldom called different.
+pub proof fn false_alarms_are_rare(design: Design, trays: Size) {
   claim is_within(
-    ways_to_differ(design, design.guessing, tasters, 0),
-    all_ways(design.guessing, tasters),
+    ways_to_differ(design, design.guessing, trays, 0),
+    all_ways(design.guessing, trays),
     design.false_alarm,
   )
 
-  false_alarms_from(design, tasters, 0)
+  false_alarms_from(design, trays, 0)
 }
 
 // However many trays each taster answers, oils that too many can tell apart seldom pass as similar.
@@ -60,6 +60,8 @@ pub proof fn false_passes_are_rare(design: Design, trays: [Size], actual: Crowd)
 pub proof fn a_perfect_score_never_passes(design: Design, score: Score) {
   require score.right == score.trays.sum()
   claim if weigh(design, score) returns findings { findings.verdict != :similar }
+
+  crowd.no_score_is_higher(design.crowd, score.trays, 0, 0, score.right)
 }
 
 // A panel that meets both limits is scored just as its plan says, and so is never undecided.
@@ -72,6 +74,7 @@ pub proof fn scoring_follows_the_plan(panel: Panel, score: Score) {
   design = panel.design
   binomial.tail_shrinks(design.guessing, panel.trays(), panel.threshold(), score.right)
   binomial.tail_shrinks(design.guessing, panel.trays(), score.right, panel.threshold() - 1)
+  crowd.head_grows(design.crowd, score.trays, 0, 0, score.right, panel.threshold() - 1)
 }
 
 // Whichever cups a taster favors, they're right in the share of the orders that the odds say.
@@ -88,16 +91,16 @@ pub proof fn no_order_is_easier(method: Method, order: Order) {
     == method.answers().size * method.guess().part
 }
 
-proof fn false_alarms_from(design: Design, tasters: Size, low: Int) {
-  decreases tasters + 1 - low
+proof fn false_alarms_from(design: Design, trays: Size, low: Int) {
+  decreases trays + 1 - low
 
-  spec ways = ways_to_differ(design, design.guessing, tasters, low)
-  claim ways <= ways_at_least(design.guessing, tasters, low)
-  claim is_within(ways, all_ways(design.guessing, tasters), design.false_alarm)
+  spec ways = ways_to_differ(design, design.guessing, trays, low)
+  claim ways <= ways_at_least(design.guessing, trays, low)
+  claim is_within(ways, all_ways(design.guessing, trays), design.false_alarm)
 
-  if low <= tasters {
-    binomial.tail_step(design.guessing, tasters, low)
-    false_alarms_from(design, tasters, low + 1)
+  if low <= trays {
+    binomial.tail_step(design.guessing, trays, low)
+    false_alarms_from(design, trays, low + 1)
   }
 }
 
@@ -109,7 +112,11 @@ proof fn false_passes_up_to(design: Design, actual: Crowd, trays: [Size], high: 
   claim ways <= actual.ways_at_most(trays, high)
   claim is_within(ways, actual.all_ways(trays), design.miss)
 
-  if high >= 0 {
+  if high < 0 {
+    crowd.no_score_is_lower(actual, trays, 0, 0, high)
+  } else {
+    crowd.head_grows(actual, trays, 0, 0, high - 1, high)
+    crowd.more_noticers_score_higher(design.crowd, actual, trays, 0, 0, high)
     false_passes_up_to(design, actual, trays, high - 1)
     if design.shows_similarity(trays, high) {
       smaller_chance_is_within(

@@ -1,5 +1,6 @@
 // How many tasters a design needs.
 import ./binomial { Tally, all_ways, ways_at_least }
+import ./crowd
 import ./design { Design, Rounds, max_rounds }
 import ./percent { Chance, is_within }
 
@@ -23,21 +24,26 @@ pub spec fn is_too_few(design: Design, tasters: Int) -> Bool {
   }
 }
 
+// True if this is a tally of guesses, and has the highest score that doesn't show a difference.
+spec fn is_borderline(design: Design, guessers: Tally) -> Bool {
+  guessers.odds == design.guessing
+    and not design.shows_difference(guessers.tasters, guessers.right)
+    and design.shows_difference(guessers.tasters, guessers.right + 1)
+}
+
 // A number of tasters, with the highest score from them that doesn't show a difference.
 //
 // A Tally takes each tray for a taster of its own. That's right for guessers, but for a public in
 // which too many can tell, it's only right for one round. It's what makes a large panel quick.
 pub type Panel { pub readonly design: Design, size: Size, guessers: Tally, noticers: Tally? }
   claim @size <= if @design.rounds == 1 { 20_000 } else { 100 }
-  claim @guessers.odds == @design.guessing and @guessers.tasters == @size * @design.rounds
+  claim is_borderline(@design, @guessers) and @guessers.tasters == @size * @design.rounds
   claim if @noticers is some(tally) {
     @design.rounds == 1
       and tally.odds == @design.noticing
       and tally.tasters == @size
       and tally.right == @guessers.right
   }
-  claim not @design.shows_difference(@guessers.tasters, @guessers.right)
-  claim @design.shows_difference(@guessers.tasters, @guessers.right + 1)
 
 pub fn Panel.tasters(self) -> Int { @size }
 
@@ -64,7 +70,15 @@ pub fn Panel.miss(self) -> Chance {
   )
 
   match @noticers {
-    some(tally) => tally.at_most()
+    some(tally) => {
+      proof crowd.single_trays_are_binomial(
+        @design.crowd,
+        tally.odds,
+        @design.trays_each(@size),
+        tally.right,
+      )
+      tally.at_most()
+    }
     none => @design.crowd.at_most(List.filled(@size, Size(@design.rounds)), @guessers.right)
   }
 }
@@ -90,15 +104,25 @@ pub fn Panel.grown(self) -> Panel {
   claim result.design == @design and result.tasters() == @tasters() + 1
 
   var guessers = with_tray(@design, @guessers)
-  for _ in 1..@design.rounds { guessers = with_tray(@design, guessers) }
+  for round in 1..@design.rounds {
+    invariant is_borderline(@design, guessers) and guessers.tasters == @guessers.tasters + round
+    invariant 0 <= guessers.right - @guessers.right <= round
+
+    guessers = with_tray(@design, guessers)
+  }
+
   noticers = @noticers.map(tally => tally.with_answer(guessers.right > tally.right))
   Panel { design: @design, size: @size + 1, guessers, noticers }
 }
 
 // One more tray raises the highest score that doesn't show a difference by one or not at all.
 fn with_tray(design: Design, guessers: Tally) -> Tally {
-  proof one_more_taster(design, guessers.tasters, guessers.right)
-  proof one_more_taster(design, guessers.tasters, guessers.right + 1)
+  proved require is_borderline(design, guessers)
+  claim is_borderline(design, result) and result.tasters == guessers.tasters + 1
+  claim 0 <= result.right - guessers.right <= 1
+
+  proof one_more_tray(design, guessers.tasters, guessers.right)
+  proof one_more_tray(design, guessers.tasters, guessers.right + 1)
   unraised = guessers.with_answer(false)
   if unraised.above().meets(design.false_alarm) { unraised } else { guessers.with_answer(true) }
 }
@@ -153,6 +177,8 @@ pub fn with_fewest_rounds(design: Design, tasters: Int) -> Panel? {
   claim if result is some(found) { found.has_fewest_rounds(design, tasters) }
 
   for rounds in 1..max_rounds + 1 {
+    invariant every fewer in 1..rounds { is_too_few(design.with_rounds(fewer), tasters) }
+
     panel = of_size(design.with_rounds(rounds), tasters)
     if panel.is_enough() { return panel }
   }
@@ -168,15 +194,13 @@ pub spec fn Panel.has_fewest_rounds(self, design: Design, tasters: Int) -> Bool 
     and every fewer in 1..@design.rounds { is_too_few(design.with_rounds(fewer), tasters) }
 }
 
-// One more taster makes any score easier to reach, but not the score above it.
-proof fn one_more_taster(design: Design, tasters: Int, right: Int) {
-  require tasters >= 0
-  claim if design.shows_difference(tasters + 1, right) { design.shows_difference(tasters, right) }
-  claim if design.shows_difference(tasters, right) {
-    design.shows_difference(tasters + 1, right + 1)
-  }
+// One more tray makes any score easier to reach, but not the score above it.
+proof fn one_more_tray(design: Design, trays: Int, right: Int) {
+  require trays >= 0
+  claim if design.shows_difference(trays + 1, right) { design.shows_difference(trays, right) }
+  claim if design.shows_difference(trays, right) { design.shows_difference(trays + 1, right + 1) }
 
-  binomial.tail_grows_with_panel(design.guessing, tasters, right)
+  binomial.tail_grows_with_panel(design.guessing, trays, right)
 }
 
 // A lower threshold gives too many false alarms, and a higher one can only add misses.
@@ -189,6 +213,6 @@ proof fn best_threshold(design: Design, tasters: Int, threshold: Int) {
     if meets_limits(design, tasters, other) { meets_limits(design, tasters, threshold) }
   } by {
     binomial.tail_shrinks(design.guessing, tasters * design.rounds, other, threshold - 1)
-    binomial.tail_shrinks(design.noticing, tasters, threshold, other)
+    crowd.head_grows(design.crowd, design.trays_each(tasters), 0, 0, threshold - 1, other - 1)
   }
 }

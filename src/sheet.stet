@@ -128,11 +128,16 @@ pub data Taster { name: Text, answered: Size = 0, right: Size = 0 }
 // `tasters` is in the order of their first rows, and its keys are the rows' `taster`.
 pub data Results { trials: List<Trial>, unanswered: Size, tasters: Map<Text, Taster> }
 
+// How many trays each taster answered, for those who answered any.
+pub fn Results.trays(self) -> List<Size> {
+  claim result == without_zeros(@tasters.values().map(taster => taster.answered))
+  claim result.sum() == @tasters.values().sum(taster => taster.answered)
+
+  @tasters.values().map(taster => taster.answered).filter(count => count > 0)
+}
+
 pub fn Results.score(self) -> Score {
-  Score {
-    trays: @tasters.values().map(taster => taster.answered).filter(count => count > 0),
-    right: @trials.count(trial => trial.is_right),
-  }
+  Score { trays: @trays(), right: @trials.count(trial => trial.is_right) }
 }
 
 // False if dropouts or a sheet made by hand left some orders with more answers than others.
@@ -185,17 +190,23 @@ pub spec fn can_be_trusted(method: Method, rounds: Int, rows: [Row]) -> Bool {
     }
 }
 
+spec fn has_rounds(taster: Text, rounds: Int, rows: [Row]) -> Bool {
+  every round in 1..=rounds {
+    any row in rows { row.taster == taster and row.round == round }
+  }
+}
+
 // True if everyone on the sheet has a row for every round.
 pub spec fn is_complete(rounds: Int, rows: [Row]) -> Bool {
-  every row in rows {
-    every round in 1..=rounds {
-      any other in rows { other.taster == row.taster and other.round == round }
-    }
-  }
+  every row in rows { has_rounds(row.taster, rounds, rows) }
 }
 
 // Everyone on the sheet, once each, in the order of their first rows.
 spec fn tasters_in(rows: [Row]) -> [Text] {
+  claim every taster: Text {
+    result.has(taster) == any row in rows { row.taster == taster }
+  }
+
   last = rows.last() else return []
   earlier = tasters_in(rows[..rows.size - 1])
   if earlier.has(last.taster) { earlier } else { earlier + [last.taster] }
@@ -205,9 +216,15 @@ spec fn answers_from(taster: Text, rows: [Row]) -> Int {
   rows.count(row => row.taster == taster and row.is_answered())
 }
 
+spec fn right_from(method: Method, taster: Text, rows: [Row]) -> Int {
+  rows.count(row => row.taster == taster and row.is_right(method))
+}
+
+spec fn without_zeros(counts: [Int]) -> [Int] { counts.filter(count => count != 0) }
+
 // True if `trays` has how many rows each taster answered, for those who answered any.
 pub spec fn has_trays_of(trays: [Size], rows: [Row]) -> Bool {
-  trays == tasters_in(rows).map(taster => answers_from(taster, rows)).filter(count => count > 0)
+  trays == without_zeros(tasters_in(rows).map(taster => answers_from(taster, rows)))
 }
 
 // True if each row is counted once: as right, as wrong or as unanswered, and for its own taster.
@@ -219,7 +236,11 @@ pub spec fn Results.counts(self, method: Method, rows: [Row]) -> Bool {
     and @unanswered == rows.size - @trials.size
     and @tasters.keys() == tasters_in(rows)
     and @tasters.values().sum(taster => taster.answered) == @trials.size
-    and every key, taster in @tasters { taster.answered == answers_from(key, rows) }
+    and every key, taster in @tasters { taster.counts(method, key, rows) }
+}
+
+spec fn Taster.counts(self, method: Method, key: Text, rows: [Row]) -> Bool {
+  @answered == answers_from(key, rows) and @right == right_from(method, key, rows)
 }
 
 // Reads a sheet that has been filled in. One mistake refuses all of it, since skipping a row or
@@ -244,6 +265,7 @@ pub fn read(
     can_be_trusted(method, rounds, rows)
       and is_complete(rounds, rows)
       and result.counts(method, rows)
+      and has_trays_of(result.trays(), rows)
   }
 
   spec largest = if rounds == 1 { 20_000 } else { 100 }
@@ -306,6 +328,8 @@ pub fn read(
   }
 
   register.check_for_gaps()
+  proof trays_are_the_rows(register.results, method, register.rows)
+  proof few_rows_mean_few_tasters(rounds, register.rows, register.results.tasters.keys())
 
   prove if rows_in(method, text, rounds) returns rows { rows == register.rows }
   register.results
@@ -405,6 +429,7 @@ fn Register.add(edit self, row: Row, line: Int) {
     fail Mistake { line, message: explain(flaw, @method, row) }
   }
 
+  proof one_more_row(@method, @rows, row)
   edit taster = @results.tasters.get_or_insert(row.taster, Taster { name: row.name })
   match take marked {
     some(trial) => {
@@ -424,9 +449,22 @@ fn Register.check_for_gaps(self) {
   claim succeeds == is_complete(@rounds, @rows)
 
   for key, taster in @results.tasters {
+    invariant every done, _ in @results.tasters {
+      _rest.has(done) or has_rounds(done, @rounds, @rows)
+    }
+
     for round in 1..@rounds + 1 {
+      invariant has_rounds(key, round - 1, @rows)
+
+      proof a_line_is_a_row(self, key, round)
       if not @lines.has((key, round)) { fail Gap { name: taster.name, round } }
     }
+  }
+
+  prove every key, _ in @results.tasters { has_rounds(key, @rounds, @rows) }
+  prove every row in @rows { @results.tasters.has(row.taster) } by {
+    prove tasters_in(@rows).has(row.taster)
+    prove @results.tasters.keys().has(row.taster)
   }
 }
 

@@ -1,5 +1,6 @@
 // What a finished tasting shows.
 import ./binomial { Tally, all_ways, ways_at_least }
+import ./crowd
 import ./design { Design }
 import ./percent { Chance }
 
@@ -53,6 +54,7 @@ pub fn weigh(design: Design, score: Score) -> Findings {
   this_high = Tally.of(design.guessing, score.trays.sum(), score.right).at_least()
   this_low = if score.trays.all(count => count == 1) {
     // These answers are independent, which is far quicker for a large panel.
+    proof crowd.single_trays_are_binomial(design.crowd, design.noticing, score.trays, score.right)
     Tally.of(design.noticing, score.trays.size, score.right).at_most()
   } else {
     design.crowd.at_most(score.trays, score.right)

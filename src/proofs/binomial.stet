@@ -47,40 +47,27 @@ pub proof fn tail_grows_with_panel(odds: Fraction, tasters: Int, right: Int) {
   claim odds.whole * ways_at_least(odds, tasters, right) <= ways_at_least(odds, tasters + 1, right)
 }
 
-// No chance is above 100%.
-pub proof fn tail_is_a_part(odds: Fraction, tasters: Int, right: Int) {
-  claim ways_at_least(odds, tasters, right) <= all_ways(odds, tasters)
+// Every case has a score of 0 or more.
+pub proof fn no_score_is_negative(odds: Fraction, tasters: Int, right: Int) {
+  require right <= 0
+  claim ways_at_least(odds, tasters, right) == all_ways(odds, tasters)
 
   if tasters > 0 {
-    tail_is_a_part(odds, tasters - 1, right - 1)
-    tail_is_a_part(odds, tasters - 1, right)
+    no_score_is_negative(odds, tasters - 1, right - 1)
+    no_score_is_negative(odds, tasters - 1, right)
   }
 }
 
-// Tasters with better odds are at least as likely to reach any score.
-pub proof fn better_odds_score_higher(worse: Fraction, better: Fraction, tasters: Int, right: Int) {
-  require worse.part * better.whole <= better.part * worse.whole
-  claim ways_at_least(worse, tasters, right) * all_ways(better, tasters)
-    <= ways_at_least(better, tasters, right) * all_ways(worse, tasters)
-
-  if tasters > 0 {
-    others = tasters - 1
-    better_odds_score_higher(worse, better, others, right - 1)
-    better_odds_score_higher(worse, better, others, right)
-    tail_step(worse, others, right - 1)
-    weighted_means(
-      worse,
-      ways_at_least(worse, others, right - 1) * all_ways(better, others),
-      ways_at_least(worse, others, right) * all_ways(better, others),
-      better,
-      ways_at_least(better, others, right - 1) * all_ways(worse, others),
-      ways_at_least(better, others, right) * all_ways(worse, others),
-    )
-  }
+// A score stays this low if the last taster is wrong, or if the others left room for one more.
+pub proof fn head_step(odds: Fraction, tasters: Int, right: Int) {
+  require tasters >= 0
+  claim ways_at_most(odds, tasters + 1, right)
+    == odds.part * ways_at_most(odds, tasters, right - 1)
+      + (odds.whole - odds.part) * ways_at_most(odds, tasters, right)
 }
 
 // A weighted mean of two numbers grows with each of them, and with the weight on the higher.
-proof fn weighted_means(
+pub proof fn weighted_means(
   weight: Fraction,
   high: Int,
   low: Int,

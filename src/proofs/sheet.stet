@@ -35,3 +35,61 @@ proof fn spelling_keeps_the_balance(method: Method, rounds: Rounds, dealt: [Orde
     spelling_keeps_counts(dealt[..stop], order)
   }
 }
+
+// A row only adds to its own taster's counts, which start from nothing.
+proof fn one_more_row(method: Method, rows: [Row], row: Row) {
+  claim every key: Text {
+    answers_from(key, rows + [row])
+      == answers_from(key, rows) + Int(row.taster == key and row.is_answered())
+  }
+
+  claim every key: Text {
+    right_from(method, key, rows + [row])
+      == right_from(method, key, rows) + Int(row.taster == key and row.is_right(method))
+  }
+
+  claim if not tasters_in(rows).has(row.taster) {
+    answers_from(row.taster, rows) == 0 and right_from(method, row.taster, rows) == 0
+  }
+}
+
+// Each of these tasters takes up a row for every round.
+proof fn few_rows_mean_few_tasters(rounds: Int, rows: [Row], tasters: [Text]) {
+  require rounds >= 0, tasters.all_distinct(taster => taster)
+  require every taster in tasters { has_rounds(taster, rounds, rows) }
+  claim tasters.size * rounds <= rows.count(row => tasters.has(row.taster))
+
+  if tasters.last() is some(last) {
+    others = tasters[..tasters.size - 1]
+    few_rows_mean_few_tasters(rounds, rows, others)
+    a_row_for_each_round(last, rounds, rows)
+    prove not others.has(last)
+    prove rows.count(row => tasters.has(row.taster))
+      == rows.count(row => others.has(row.taster)) + rows.count(row => row.taster == last)
+  }
+}
+
+proof fn a_row_for_each_round(taster: Text, rounds: Int, rows: [Row]) {
+  require rounds >= 0, has_rounds(taster, rounds, rows)
+  claim rounds <= rows.count(row => row.taster == taster and has_known_round(row, rounds))
+
+  if rounds > 0 {
+    a_row_for_each_round(taster, rounds - 1, rows)
+    prove rows.count(row => row.taster == taster and row.round == rounds) >= 1
+    prove rows.count(row => row.taster == taster and has_known_round(row, rounds))
+      == rows.count(row => row.taster == taster and has_known_round(row, rounds - 1))
+        + rows.count(row => row.taster == taster and row.round == rounds)
+  }
+}
+
+// The counts that were kept by name are those of the rows.
+proof fn trays_are_the_rows(results: Results, method: Method, rows: [Row]) {
+  require results.counts(method, rows)
+  claim results.tasters.values().map(taster => taster.answered)
+    == tasters_in(rows).map(taster => answers_from(taster, rows))
+}
+
+proof fn a_line_is_a_row(register: Register, taster: Text, round: Rounds) {
+  claim register.lines.has((taster, round))
+    == any row in register.rows { row.taster == taster and row.round == round }
+}
