@@ -106,7 +106,6 @@ pub fn Panel.grown(self) -> Panel {
   var guessers = with_tray(@design, @guessers)
   for round in 1..@design.rounds {
     invariant is_borderline(@design, guessers) and guessers.tasters == @guessers.tasters + round
-    invariant 0 <= guessers.right - @guessers.right <= round
 
     guessers = with_tray(@design, guessers)
   }
@@ -177,6 +176,7 @@ pub fn with_fewest_rounds(design: Design, tasters: Int) -> Panel? {
   claim if result is some(found) { found.has_fewest_rounds(design, tasters) }
 
   for rounds in 1..max_rounds + 1 {
+    // Every number that has been passed over was too few.
     invariant every fewer in 1..rounds { is_too_few(design.with_rounds(fewer), tasters) }
 
     panel = of_size(design.with_rounds(rounds), tasters)

@@ -63,9 +63,6 @@ proof fn few_rows_mean_few_tasters(rounds: Int, rows: [Row], tasters: [Text]) {
     others = tasters[..tasters.size - 1]
     few_rows_mean_few_tasters(rounds, rows, others)
     a_row_for_each_round(last, rounds, rows)
-    prove not others.has(last)
-    prove rows.count(row => tasters.has(row.taster))
-      == rows.count(row => others.has(row.taster)) + rows.count(row => row.taster == last)
   }
 }
 
@@ -73,13 +70,7 @@ proof fn a_row_for_each_round(taster: Text, rounds: Int, rows: [Row]) {
   require rounds >= 0, has_rounds(taster, rounds, rows)
   claim rounds <= rows.count(row => row.taster == taster and has_known_round(row, rounds))
 
-  if rounds > 0 {
-    a_row_for_each_round(taster, rounds - 1, rows)
-    prove rows.count(row => row.taster == taster and row.round == rounds) >= 1
-    prove rows.count(row => row.taster == taster and has_known_round(row, rounds))
-      == rows.count(row => row.taster == taster and has_known_round(row, rounds - 1))
-        + rows.count(row => row.taster == taster and row.round == rounds)
-  }
+  if rounds > 0 { a_row_for_each_round(taster, rounds - 1, rows) }
 }
 
 // The counts that were kept by name are those of the rows.
