@@ -54,20 +54,40 @@ For a sheet that was made by hand, leave out both options. Its rows are then tak
 
 The exit code is 0 for any conclusion, 1 for a mistake in a sheet, and 2 for a wrong command line, a file that can't be read, or limits that no panel meets.
 
-The odds assume that each taster has one trial, answers alone, and is drawn at random from the people whom you care about.
+The odds assume that each taster has one tray, unless you give `--rounds`, answers alone, and is drawn at random from the people whom you care about.
 
 The largest panel is 20000, which takes a second or two at most. A larger `--tasters` or sheet is refused, and if no panel of up to 20000 meets your limits, `plan` asks for looser ones.
 
+## A small panel, in several rounds
+With few tasters, give each of them one tray in each of up to 25 rounds, and add `--rounds` to all three commands. Don't enter a person's trays as separate tasters: at the limits above, five trays each from 12 people would let oils that 30% can tell apart pass 18.7% of the time, where 60 tasters would let them pass 7.75% of the time.
+
+**Fix the number of rounds before anyone tastes.** If you add a round or stop early because of the answers so far, your limits no longer hold.
+
+The score is the total of right answers. The odds assume that each taster, independently of the others, is a noticer with the chance `--noticers`, and stays so throughout. A noticer gets every tray right. Anyone else guesses afresh each time.
+
+    out/tasters plan triangle --false-alarm 5% --miss 10% --noticers 30% --rounds 6
+    out/tasters plan triangle --false-alarm 5% --miss 10% --noticers 30% --tasters 12 --rounds fewest
+
+The first finds the smallest panel for six rounds, which is 15, or checks your own if you add `--tasters`. The second finds the fewest rounds for 12 tasters, which is 11. More rounds aren't always enough, and some panels are too small for any number, since they may have no noticer among them.
+
+    out/tasters orders triangle --tasters 12 --rounds 11 --seed 7 > sheet.csv
+    out/tasters score triangle --false-alarm 5% --miss 10% --noticers 30% sheet.csv --seed 7 --tasters 12 --rounds 11
+    out/tasters score triangle --false-alarm 5% --miss 10% --noticers 30% --right 50 --tasters 12 --rounds 11
+
+The sheet has a `round` column, and goes round by round. Every taster needs exactly one row for each round, under the same name, so a name that's misspelled in some of its rows refuses the sheet. For a tray that wasn't tasted, keep the row and leave its answer blank. That leaves out just that tray, and the odds go by how many trays each taster answered. A sheet's report ends with each taster's own score. `--right` is only for a tasting in which every tray was answered.
+
+With two or more rounds, or with `fewest`, the largest panel is 100. `--rounds 1` is the same as leaving it out.
+
 ## What's proved
-These hold for any limits, panel size, seed or sheet, in any run that finishes.
+These hold for any limits, panel size, number of rounds, seed or sheet, in any run that finishes.
 
 **Conclusions and plans**
 - The conclusion for a count of right answers is the one in the table above. So "similar enough" always rests on its own evidence.
-- If nobody can tell, the chance of "different" is within `--false-alarm`. If `--noticers` or more can, the chance of "similar enough" is within `--miss`.
-- The panel that the search finds meets both limits, and no smaller one does at any threshold.
-- The search always ends, and gives up exactly when no panel of up to 20000 meets both limits.
-- No panel of more than 20000 is planned, served or scored.
-- A panel that meets both limits is scored by its plan's threshold, and is never undecided if all of it answers.
+- If nobody can tell, the chance of "different" is within `--false-alarm`. If `--noticers` or more can, the chance of "similar enough" is within `--miss`. Both hold however many trays each taster answers.
+- The panel that the search finds meets both limits, and no smaller one does at any threshold. The same goes for the fewest rounds.
+- Each search always ends. It gives up exactly when no panel up to the largest, or no number of rounds up to 25, meets both limits.
+- No panel of more than 20000, or of more than 100 for several rounds, is planned, served or scored.
+- A panel that meets both limits is scored by its plan's threshold, and is never undecided if every tray is answered.
 - The two chances that `score` works out for its report are the exact ones, and so are the two for `plan`.
 - Rounding a chance for print never lowers it, adds less than 0.01 of a percentage point, and never takes it across its limit.
 
@@ -75,29 +95,30 @@ These proofs stop at the numbers. Writing them as digits, each in its own senten
 
 **Serving orders**
 - The orders that are dealt from are every possible one for the test, once each.
-- `orders` prints valid CSV with a row for each taster, and its `order` column has the orders that were dealt, in sequence.
+- `orders` prints valid CSV with a row for each tray, and its `order` column has the orders that were dealt, in sequence.
 - On that sheet, every possible order is used equally often, or within one. That's also true of the rows down to any point, so a tasting that goes from the top can stop early. Skipping a row can upset the balance.
 
-The tasters' numbers, the cups' codes, that a code doesn't give its oil away, and that any order can come first are only tested.
+The numbers of the tasters and rounds, the cups' codes, that a code doesn't give its oil away, and that any order can come first are only tested.
 
 **Answers**
 - An answer is right exactly when it picks all the cups of one oil and no others, going by the order and codes in its own row. In a duo-trio, that has to be the reference's oil.
 - The odds of a guess are those in the first table: for a random pick on any one order, and for any favorite pick on a random order.
 - A sheet is only scored if all of it is valid CSV.
-- The count that `score` concludes from has each answered row of the sheet once, and leaves out those with no answer. No two of the rows are for the same taster.
-- Apart from the check of its tray, a row that gets as far as being marked is refused exactly when its taster is blank or repeated, its order isn't one of the test's, a code is blank or repeated, or it has an answer that doesn't name the right number of its cups. The sheet then gets no conclusion.
+- The count that `score` concludes from has each answered row of the sheet once, and leaves out those with no answer. Everyone on the sheet has exactly one row for each round, and no other.
+- The odds go by how many rows each taster answered. The two counts that are kept for each under "By taster" are those of their own rows.
+- Apart from the check of its tray, a row that gets as far as being marked is refused exactly when its round isn't one of the tasting's, its taster is blank or already has that round, its order isn't one of the test's, a code is blank or repeated, or it has an answer that doesn't name the right number of its cups. The sheet then gets no conclusion. The check for missing rounds refuses a sheet exactly when someone lacks one.
 - Given a seed and a size, `score` concludes only if the sheet has each tray exactly as often as `orders` prints it for them, and no other. A sheet that does is never refused over its trays.
 - The check behind the caution about unbalanced orders is right for the rows that were answered.
 
-These proofs follow the sheet from its bytes, but take its tidying as given. So it's only tested that the separator and the columns are found, that spaces, case and invisible characters are ignored, that an answer is split at `+`, and which names count as the same. One person under two different names counts twice. A row here is what CSV takes for one, so noticing rows that were lost to stray quotes or zero bytes is only tested too.
+These proofs follow the sheet from its bytes, but take its tidying as given. So it's only tested that the separator and the columns are found, that spaces, case and invisible characters are ignored, that an answer is split at `+`, how a round may be written, and which names count as the same. One person under two different names counts twice, if each name has a row for every round. A row here is what CSV takes for one, so noticing rows that were lost to stray quotes or zero bytes is only tested too.
 
 ## What's only tested
 Besides what's named above:
 - Reading the percentages and the command line, and opening the sheet that it names.
 - That a well-formed sheet gets as far as having its rows marked, and that one with a missing or repeated column, or a row of the wrong length, doesn't.
-- That a seed prints the same sheet as it did in earlier versions.
+- That a seed prints the same sheet as it did in earlier versions, and that several rounds have the trays of one round with as many.
 - That a printed sheet which is properly filled in still has the printed trays, and so passes its check.
-- The line, the count and the taster that a failed check names.
+- The line, the count, the taster and the round that a failed check names, and the spelling of the names under "By taster".
 - The wording of reports, cautions and refusals, the list of larger panels, and the exit codes.
 
-The tests also compare sizes, conclusions and printed chances with a slow model that uses the textbook formula.
+The tests also compare sizes, conclusions and printed chances with a slow model that uses the textbook formula, and for several rounds combines the tasters' own scores one by one.

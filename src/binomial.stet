@@ -3,6 +3,9 @@
 // Each taster, independently of the others, meets one of `odds.whole` equally likely cases, and is
 // right in `odds.part` of them. A chance is then a count of the whole panel's cases, so it needs
 // only whole numbers, and nothing is ever rounded.
+//
+// A taster here has one tray. Guesses are independent even if one person makes several, so each of
+// those can count as a taster. For noticers with several trays, see crowd.stet.
 import big { Integer }
 import ./fraction { Fraction }
 import ./percent { Chance }
