@@ -1,19 +1,20 @@
 # Notes
 
 ## Open questions about the spec
-None.
+- **What if rounding up for `--booths` breaks a limit?** The ticket rounds the panel up to whole sittings, but a larger panel isn't always enough. For a triangle at 5%, 10% and 30%, `--booths 6` would turn 53 into 54, which misses 12.06% of the time. Rule 3 outranks the ticket, so `plan` adds whole sittings until both limits are met, and invites 60. If that would pass the largest panel, it refuses. The owner may prefer a refusal in every such case, or a line that says why 54 was passed over.
 
 ## Rules that must always hold
 1. I'm told that two oils are similar enough only on evidence that they are, and never just because no difference showed. However many trays each taster answers, oils that too many can tell apart pass as similar no more often than my limit allows.
 2. I'm told that two oils differ only if guessing would do that well no more often than my limit allows.
-3. The panel size or number of rounds that I'm given meets both of my error limits exactly as I stated them, and no smaller one does.
+3. The panel size or number of rounds that I'm given meets both of my error limits exactly as I stated them, and no smaller one does. With `--booths`, the number that I'm told to invite meets them too, and no smaller one that fills its sittings does.
 4. Every possible serving order is used equally often, or within one of that, wherever on the sheet the tasting stops.
 5. The odds of a guess are the true ones for the test, whichever cup a taster favors.
 6. Each answer counts once, against the cups that were served, and each taster counts as one person. An answer that can't be read is never scored as right or wrong.
 7. The chances that I'm shown are the ones that the conclusion or the plan rests on, and are never understated.
 8. When I give the seed and size, I get a conclusion only if the sheet has exactly the trays that were printed.
 9. A sheet that any version of `orders` printed for up to 20000 tasters, and that's properly filled in, always passes its own check. So what a seed prints can never change.
-10. Every search ends, and I'm told that no panel will do only if none up to the largest does. That's 20000 for one round, and 100 for more. Likewise, I'm told that no number of rounds will do only if none up to 25 does.
+10. Every search ends, and I'm told that no panel will do only if none up to the largest does. That's 20000 for one round, and 100 for more. Likewise, I'm told that no number of rounds will do only if none up to 25 does, and that none fills its sittings only if no such panel meets both limits.
+11. The number of tasters that I'm told to invite fills every sitting. Sittings are counted in tasters, however many rounds there are.
 
 ## Other rules
 - Evidence of both kinds gives "different", which is the cautious answer, with a remark that fewer people notice than the limit.
@@ -26,6 +27,7 @@ None.
 - A sheet with more rows than the largest panel has trays, answered or not, is refused before any of them is looked at. That's 20000 rows, or 100 for each of several rounds. It goes for an old sheet that `orders` printed, too.
 - The list of larger sizes stops at the largest panel, and a plan for that size has none.
 - If the fewest rounds is 1, the report is the one without `--rounds`, so its larger sizes may pass 100.
+- `--rounds fewest` needs `--tasters`, so it can't be used with `--booths`.
 - Cup codes are three digits, and differ within a taster's tray. Another tray may use the same code for either oil.
 - A sheet is CSV in UTF-8, separated by commas, semicolons, tabs or bars. Empty rows are skipped, and the first other row is the header. Columns are found by name, and only added ones may share a name.
 - Every cell is read as it looks. Invisible characters are ignored, and so are the kind and number of spaces between words.
