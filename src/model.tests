@@ -107,3 +107,13 @@ pub fn Question.threshold(self, tasters: Int, rounds: Size = 1) -> Int? {
 
   none
 }
+
+// Tries each whole number of sittings, and returns the first size that meets both limits.
+pub fn Question.invited(self, booths: Int, rounds: Size) -> Int? {
+  largest = if rounds == 1 { 20_000 } else { 100 }
+  for sittings in 1..=largest / booths {
+    if @threshold(sittings * booths, rounds) is not none { return sittings * booths }
+  }
+
+  none
+}

@@ -8,6 +8,9 @@ pub fn max_tasters(rounds: Rounds) -> Int {
   if rounds == 1 { 20_000 } else { 100 }
 }
 
+// How many tasters make one sitting.
+pub type Booths = Int where 1 <= it <= 100
+
 // True if calling the oils different from `threshold` right answers up meets both error limits.
 pub spec fn meets_limits(design: Design, tasters: Int, threshold: Int) -> Bool {
   trays = tasters * design.rounds
@@ -160,6 +163,18 @@ pub fn smallest(design: Design) -> Panel? {
     invariant every fewer in 0..panel.tasters() { is_too_few(design, fewer) }
 
     if panel.tasters() == max_tasters(design.rounds) { return none }
+    panel = panel.grown()
+  }
+
+  panel
+}
+
+// Rounds the panel up to the first whole number of sittings that meets both error limits, if any
+// does. That needn't be the nearest, since adding a taster can break a limit.
+pub fn Panel.in_full_sittings(self, booths: Booths) -> Panel? {
+  var panel = self
+  while not (panel.tasters() % booths == 0 and panel.is_enough()) {
+    if panel.tasters() == max_tasters(@design.rounds) { return none }
     panel = panel.grown()
   }
 

@@ -88,3 +88,35 @@ test "the fewest rounds are the model's" {
   found = with_fewest_rounds(design_for(question), tasters)
   expect found.map(panel => Int(panel.design.rounds)) == expected.map(rounds => rounds)
 }
+
+fn invited(design: Design, booths: Booths) -> Int? {
+  (try smallest(design)).in_full_sittings(booths).map(panel => panel.tasters())
+}
+
+test "the panel for full sittings is the model's" {
+  question = Question {
+    method: each(Method.all),
+    false_alarm: each(1, 20),
+    miss: 10,
+    noticers: each(45, 100),
+  }
+
+  rounds = each(1, 2)
+  for booths in [1, 2, 3, 5, 7, 51] {
+    expect invited(design_for(question, rounds), booths) == question.invited(booths, rounds)
+  }
+}
+
+test "full sittings that would break a limit are passed over" {
+  // The smallest panel is 53, and neither 54 nor 56 is enough.
+  design = stated(:triangle, "5%", "10%", "30%")
+  (booths, tasters) = each((5, 55), (53, 53), (6, 60), (2, 58), (8, 64), (54, 108))
+  expect invited(design, booths) == tasters
+}
+
+test "full sittings may reach the largest panel, but not pass it" {
+  // The smallest panel is 90, and 93 isn't enough.
+  design = stated(:triangle, "5%", "10%", "17%", 2)
+  expect invited(design, each(20, 50, 100)) == 100
+  expect invited(design, each(60, 31, 93)) is none
+}
