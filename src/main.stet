@@ -5,7 +5,7 @@ import ./checklist { Mismatch }
 import ./design { Design, Risk, Rounds, max_rounds }
 import ./marking { Row }
 import ./method { Method }
-import ./panel { max_tasters }
+import ./panel { Booths, Panel, max_tasters }
 import ./percent { Percent }
 import ./report
 import ./sheet
@@ -60,7 +60,8 @@ data Plan {
   tasters: Int?,  // check a panel of this size, in place of finding the smallest
   // how many trays each taster gets, from 1 to 25, or fewest to find that for --tasters
   rounds: PlanRounds = :fixed(1),
-}
+  booths: Booths?,  // round the smallest panel up to full sittings of this many
+} where tasters is none or booths is none, "--booths can't be used with --tasters"
 
 data Serving {
   tasters: Int,        // how many will taste
@@ -105,7 +106,18 @@ fn check_size(tasters: Int?, largest: Int) {
 // be opened or limits that no panel meets.
 data Refusal { exit_code: u8, message: Text }
 
-fn run_plan(design: Design, tasters: Int?) {
+fn plan_sittings(smallest: Panel, booths: Booths) -> Text {
+  invited = smallest.in_full_sittings(booths) else fail Refusal {
+    exit_code: 2,
+    message: "no panel of up to {max_tasters(smallest.design.rounds)} fills sittings of {booths} and "
+      + "meets both limits, so try another --booths, or looser limits: "
+      + "a larger --noticers, --false-alarm or --miss",
+  }
+
+  report.describe_sittings(invited, booths)
+}
+
+fn run_plan(design: Design, tasters: Int?, booths: Booths?) {
   claim before report.describe_smallest_panel(proposed) {
     proposed.design == design
       and panel.meets_limits(design, proposed.tasters(), proposed.threshold())
@@ -134,7 +146,8 @@ fn run_plan(design: Design, tasters: Int?) {
           + "a larger --noticers, --false-alarm or --miss",
       }
 
-      report.describe_smallest_panel(smallest)
+      text = report.describe_smallest_panel(smallest)
+      if booths is some(seats) { "{text}\n\n{plan_sittings(smallest, seats)}" } else { text }
     }
   })
 }
@@ -334,7 +347,7 @@ fn run() {
   match read_command() {
     :odds(method) => Console.print(report.describe_odds(method))
     :plan(method, limits, plan) => match plan.rounds {
-      :fixed(rounds) => run_plan(limits.design(method, rounds), plan.tasters)
+      :fixed(rounds) => run_plan(limits.design(method, rounds), plan.tasters, plan.booths)
       :fewest => run_fewest_rounds(limits.design(method, 1), plan.tasters)
     }
     :orders(method, serving) => run_orders(method, serving)

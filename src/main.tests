@@ -718,3 +718,65 @@ test "a sheet of several rounds is refused by a bad row, or else a missing tray,
       == sheet_refused(message)
   })
 }
+
+test "with booths, plan gives its usual report, and then a panel that fills every sitting"
+    with scenarios {
+  (arguments, booths, invitation, threshold) = each(
+    ("triangle {limits}", 5, "55 tasters, which makes 11 sittings", 25),
+    ("tetrad --alpha 5% --beta 20% --pd 50%", 8, "16 tasters, which makes 2 sittings", 9),
+    ("duo-trio --alpha 5% --beta 20% --pd 50%", 30, "30 tasters, which makes 1 sitting", 20),
+    ("triangle {limits} --rounds 6", 4, "16 tasters, which makes 4 sittings", 41),
+    ("triangle --alpha 50% --beta 50% --pd 100%", 1, "1 taster, which makes 1 sitting", 1),
+    // Nine sittings would make 54, which breaks the limit on a miss.
+    ("triangle {limits}", 6, "60 tasters, which makes 10 sittings", 27),
+  )
+  with_tool(() => {
+    expect run_command("plan {arguments} --booths {booths}") == printed("""
+      {run_command("plan {arguments}").stdout}
+      For full sittings of {booths}, invite {invitation}.
+        {threshold} or more right means different. {threshold - 1} or fewer means similar enough.
+      """)
+  })
+}
+
+test "if no full sittings will do, plan prints no report, and suggests other booths"
+    with scenarios {
+  // The smallest panel is 90. Two sittings of 60 are too many, and three of 31 break a limit.
+  booths = each(60, 31)
+  with_tool(() => {
+    expect run_command("plan triangle --alpha 5% --beta 10% --pd 17% --rounds 2 --booths {booths}")
+      == CommandResult {
+        exit_code: 2,
+        stderr: "tasters: no panel of up to 100 fills sittings of {booths} and meets both limits, "
+          + "so try another --booths, or looser limits: a larger --noticers, --false-alarm or --miss\n",
+      }
+  })
+}
+
+test "booths don't change the refusal of limits that no panel meets" with scenarios {
+  command = "plan triangle --false-alarm 5% --miss 10% --noticers 10% --rounds 2"
+  with_tool(() => {
+    expect run_command("{command} --booths 5") == run_command(command)
+  })
+}
+
+test "booths are from 1 to 100, and only for a plan that finds its own size" with scenarios {
+  with_tool(() => {
+    for options in ["--tasters 55", "--tasters 0", "--tasters 12 --rounds fewest"] {
+      expect run_command("plan triangle {limits} {options} --booths 5")
+        == refused("--booths can't be used with --tasters")
+    }
+
+    expect run_command("plan triangle {limits} --rounds fewest --booths 5")
+      == refused("--rounds fewest needs --tasters")
+    for booths in ["0", "101", "-1", "2.5", "many", "100000000000000000000"] {
+      result = run_command("plan triangle {limits} --booths {booths}")
+      expect result.exit_code == 2 and result.stdout == "" and result.stderr.contains("--booths")
+    }
+
+    for command in ["orders triangle", "score triangle {limits} --right 5"] {
+      result = run_command("{command} --tasters 12 --booths 4")
+      expect result.exit_code == 2 and result.stderr.contains("unknown option --booths")
+    }
+  })
+}

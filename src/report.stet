@@ -1,7 +1,7 @@
 // Puts results into words.
 import ./design { Design }
 import ./method { Method }
-import ./panel { Panel, max_tasters }
+import ./panel { Booths, Panel, max_tasters }
 import ./percent { Chance, Percent }
 import ./sheet { Results }
 import ./verdict { Evidence, Findings, Score }
@@ -154,4 +154,18 @@ pub fn describe_chosen_panel(panel: Panel) -> Text {
 
 pub fn describe_fewest_rounds(panel: Panel) -> Text {
   "Fewest rounds: {panel.design.rounds}\n\n{describe_chosen_panel(panel)}"
+}
+
+// Unlike `with_noun`, this writes no commas, so that the number can be given to --tasters.
+fn counted(count: Int, noun: Str) -> Text {
+  if count == 1 { "1 {noun}" } else { "{count} {noun}s" }
+}
+
+pub fn describe_sittings(panel: Panel, booths: Booths) -> Text {
+  tasters = counted(panel.tasters(), "taster")
+  sittings = counted(panel.tasters() / booths, "sitting")
+  """
+    For full sittings of {booths}, invite {tasters}, which makes {sittings}.
+      {describe_thresholds(panel)}
+    """
 }

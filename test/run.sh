@@ -60,6 +60,15 @@ expect_text out 'The smallest panel that meets both limits is 20000.'
 expect_exit 2 "$PROGRAM" plan triangle --false-alarm 1% --miss 4.917% --noticers 2%
 expect_text err 'no panel of up to 20000'
 
+# Sittings may fill the largest panel, but not pass it.
+largest='--false-alarm 5% --miss 0.981% --noticers 2%'
+expect_exit 0 "$PROGRAM" plan triangle $largest --booths 1
+expect_text out 'For full sittings of 1, invite 20000 tasters, which makes 20000 sittings.'
+expect_exit 0 "$PROGRAM" plan triangle $largest --booths 100
+expect_text out 'For full sittings of 100, invite 20000 tasters, which makes 200 sittings.'
+expect_exit 2 "$PROGRAM" plan triangle $largest --booths 3
+expect_text err 'no panel of up to 20000 fills sittings of 3'
+
 # These limits have the longest numbers, and so the slowest search.
 expect_exit 2 "$PROGRAM" plan triangle --false-alarm 5% --miss 5% --noticers 0.00000000000001%
 expect_text err 'no panel of up to 20000'
