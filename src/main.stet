@@ -128,11 +128,25 @@ fn run_plan(design: Design, tasters: Int?, booths: Booths?) {
     chosen.design == design and tasters == chosen.tasters()
   }
 
+  // Nobody is told to invite a panel that leaves a booth empty, breaks a limit or is needlessly
+  // large.
+  claim before report.describe_sittings(invited, seats) {
+    booths == seats
+      and invited.design == design
+      and invited.tasters() % seats == 0
+      and panel.meets_limits(design, invited.tasters(), invited.threshold())
+      and panel.no_sittings_will_do(design, seats, 0, invited.tasters())
+  }
+
+  claim if succeeds and tasters is none and booths is not none { report.describe_sittings called }
+  claim if fails { Console.print never called }
+
   spec largest = if design.rounds == 1 { 20_000 } else { 100 }
   claim if fails {
-    match tasters {
-      some(size) => size < 1 or size > largest
-      none => every size in 0..=largest { panel.is_too_few(design, size) }
+    match (tasters, booths) {
+      (some(size), _) => size < 1 or size > largest
+      (none, none) => every size in 0..=largest { panel.is_too_few(design, size) }
+      (none, some(seats)) => panel.no_sittings_will_do(design, seats, 0, largest + 1)
     }
   }
 

@@ -27,6 +27,11 @@ pub spec fn is_too_few(design: Design, tasters: Int) -> Bool {
   }
 }
 
+// True if no panel of `low..high` tasters both fills its sittings and meets both error limits.
+pub spec fn no_sittings_will_do(design: Design, booths: Booths, low: Int, high: Int) -> Bool {
+  every size in low..high { size % booths != 0 or is_too_few(design, size) }
+}
+
 // True if this is a tally of guesses, and has the highest score that doesn't show a difference.
 spec fn is_borderline(design: Design, guessers: Tally) -> Bool {
   guessers.odds == design.guessing
@@ -172,8 +177,23 @@ pub fn smallest(design: Design) -> Panel? {
 // Rounds the panel up to the first whole number of sittings that meets both error limits, if any
 // does. That needn't be the nearest, since adding a taster can break a limit.
 pub fn Panel.in_full_sittings(self, booths: Booths) -> Panel? {
+  claim terminates
+  spec largest = if @design.rounds == 1 { 20_000 } else { 100 }
+  claim (result is none) == no_sittings_will_do(@design, booths, @tasters(), largest + 1)
+  claim if result is some(found) {
+    found.design == @design
+      and found.tasters() >= @tasters()
+      and found.tasters() % booths == 0
+      and meets_limits(@design, found.tasters(), found.threshold())
+      and no_sittings_will_do(@design, booths, @tasters(), found.tasters())
+  }
+
   var panel = self
   while not (panel.tasters() % booths == 0 and panel.is_enough()) {
+    decreases max_tasters(@design.rounds) - panel.tasters()
+    invariant panel.design == @design and panel.tasters() >= @tasters()
+    invariant no_sittings_will_do(@design, booths, @tasters(), panel.tasters())
+
     if panel.tasters() == max_tasters(@design.rounds) { return none }
     panel = panel.grown()
   }
