@@ -28,6 +28,7 @@
 - The list of larger sizes stops at the largest panel, and a plan for that size has none.
 - If the fewest rounds is 1, the report is the one without `--rounds`, so its larger sizes may pass 100.
 - `--rounds fewest` needs `--tasters`, so it can't be used with `--booths`.
+- The numbers of tasters and sittings are written without commas, as `--tasters` takes them.
 - Cup codes are three digits, and differ within a taster's tray. Another tray may use the same code for either oil.
 - A sheet is CSV in UTF-8, separated by commas, semicolons, tabs or bars. Empty rows are skipped, and the first other row is the header. Columns are found by name, and only added ones may share a name.
 - Every cell is read as it looks. Invisible characters are ignored, and so are the kind and number of spaces between words.

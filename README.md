@@ -29,6 +29,17 @@ shows where those odds come from. Then choose three limits, before anyone tastes
 
 This takes 53 tasters, and 24 or more right means different. A larger panel isn't always enough: 54 breaks a limit here. So `plan` lists the next sizes that work, and checks your own if you add `--tasters 60`.
 
+If tasters come in sittings, give the number of booths, from 1 to 100, in place of `--tasters`.
+
+    out/tasters plan triangle --false-alarm 5% --miss 10% --noticers 30% --booths 5
+
+The report then ends with the panel rounded up to fill every sitting:
+
+    For full sittings of 5, invite 55 tasters, which makes 11 sittings.
+      25 or more right means different. 24 or fewer means similar enough.
+
+A size that would break a limit is passed over, so `--booths 6` invites 60, and not 54. If rounding up would pass the largest panel, `plan` asks for another `--booths` or looser limits. It works with a number of `--rounds` too, and a taster keeps their booth for all of them.
+
 **2. Print the serving orders.**
 
     out/tasters orders triangle --tasters 53 --seed 7 > sheet.csv
@@ -52,7 +63,7 @@ For a sheet that was made by hand, leave out both options. Its rows are then tak
 | similar enough | It isn't different, and if `--noticers` could tell, a panel would score this low no more often than `--miss` |
 | undecided | Neither. This doesn't mean that the oils are alike |
 
-The exit code is 0 for any conclusion, 1 for a mistake in a sheet, and 2 for a wrong command line, a file that can't be read, or limits that no panel meets.
+The exit code is 0 for any conclusion, 1 for a mistake in a sheet, and 2 for a wrong command line, a file that can't be read, or limits that no panel meets, or with `--booths` none that fills its sittings.
 
 The odds assume that each taster has one tray, unless you give `--rounds`, answers alone, and is drawn at random from the people whom you care about.
 
@@ -86,6 +97,7 @@ These hold for any limits, panel size, number of rounds, seed or sheet, in any r
 - If nobody can tell, the chance of "different" is within `--false-alarm`. If `--noticers` or more can, the chance of "similar enough" is within `--miss`. Both hold however many trays each taster answers.
 - The panel that the search finds meets both limits, and no smaller one does at any threshold. The same goes for the fewest rounds.
 - Each search always ends. It gives up exactly when no panel up to the largest, or no number of rounds up to 25, meets both limits.
+- With `--booths`, the panel to invite fills every sitting and meets both limits, and no smaller one does both. That search ends too, and gives up exactly when no such panel is within the largest. No report is printed then.
 - No panel of more than 20000, or of more than 100 for several rounds, is planned, served or scored.
 - A panel that meets both limits is scored by its plan's threshold, and is never undecided if every tray is answered.
 - The two chances that `score` works out for its report are the exact ones, and so are the two for `plan`.
@@ -119,6 +131,6 @@ Besides what's named above:
 - That a seed prints the same sheet as it did in earlier versions, and that several rounds have the trays of one round with as many.
 - That a printed sheet which is properly filled in still has the printed trays, and so passes its check.
 - The line, the count, the taster and the round that a failed check names, and the spelling of the names under "By taster".
-- The wording of reports, cautions and refusals, the list of larger panels, and the exit codes.
+- The wording of reports, cautions and refusals, the list of larger panels, the count of sittings, and the exit codes.
 
 The tests also compare sizes, conclusions and printed chances with a slow model that uses the textbook formula, and for several rounds combines the tasters' own scores one by one.
