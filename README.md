@@ -53,7 +53,7 @@ Under `answer`, write the code of the cup that the taster picks, or for a tetrad
     out/tasters score triangle --false-alarm 5% --miss 10% --noticers 30% sheet.csv --seed 7 --tasters 53
     out/tasters score triangle --false-alarm 5% --miss 10% --noticers 30% --right 19 --tasters 53
 
-With the `--seed` and `--tasters` that you gave `orders`, the sheet is checked against the one that was printed, which catches a deleted row or a column that was sorted alone. A tray is an order with its cups' codes, each in its own position. The sheet must have each printed tray exactly as often as it was printed, and no other. You may move whole rows. Someone who didn't taste keeps their row, with a blank answer.
+With the `--seed` and `--tasters` that you gave `orders`, the sheet is checked against the one that was printed, which catches a deleted row, or a column of orders or codes that was sorted alone. A tray is an order with its cups' codes, each in its own position. The sheet must have each printed tray exactly as often as it was printed, and no other. You may move whole rows. Someone who didn't taste keeps their row, with a blank answer. The check can't tell whose tray is whose, so keep each name with its row.
 
 For a sheet that was made by hand, leave out both options. Its rows are then taken on trust, and standard error says that it wasn't checked.
 
@@ -65,7 +65,7 @@ For a sheet that was made by hand, leave out both options. Its rows are then tak
 
 The exit code is 0 for any conclusion, 1 for a mistake in a sheet, and 2 for a wrong command line, a file that can't be read, or limits that no panel meets, or with `--booths` none that fills its sittings.
 
-The odds assume that each taster has one tray, unless you give `--rounds`, answers alone, and is drawn at random from the people whom you care about.
+The odds assume that each taster has one tray, unless you give `--rounds`, answers alone, and is drawn at random from the people whom you care about. **Fix the panel size before anyone tastes.** If you add tasters or stop early because of the answers so far, your limits no longer hold.
 
 The largest panel is 20000, which takes a second or two at most. A larger `--tasters` or sheet is refused, and if no panel of up to 20000 meets your limits, `plan` asks for looser ones.
 
@@ -90,39 +90,44 @@ The sheet has a `round` column, and goes round by round. Every taster needs exac
 With two or more rounds, or with `fewest`, the largest panel is 100. `--rounds 1` is the same as leaving it out.
 
 ## What's proved
-These hold for any limits, panel size, number of rounds, seed or sheet, in any run that finishes.
+These hold for any limits, panel size, number of rounds, seed or sheet, in any run that finishes. They're about the numbers and conclusions that the program works out. Writing those into a report is only tested.
 
 **Conclusions and plans**
 - The conclusion for a count of right answers is the one in the table above. So "similar enough" always rests on its own evidence.
-- If nobody can tell, the chance of "different" is within `--false-alarm`. If `--noticers` or more can, the chance of "similar enough" is within `--miss`. Both hold however many trays each taster answers.
-- The panel that the search finds meets both limits, and no smaller one does at any threshold. The same goes for the fewest rounds.
+- If nobody can tell, the chance of "different" is within `--false-alarm`. If `--noticers` or more can, the chance of "similar enough" is within `--miss`. Both hold for any number of trays from each taster, if that number doesn't depend on the answers.
+- The smallest panel that `plan` finds meets both limits, and no smaller one does, whatever score is taken to mean different. The same goes for the fewest rounds.
 - Each search always ends. It gives up exactly when no panel up to the largest, or no number of rounds up to 25, meets both limits.
 - With `--booths`, the panel to invite fills every sitting and meets both limits, and no smaller one does both. That search ends too, and gives up exactly when no such panel is within the largest. No report is printed then.
 - No panel of more than 20000, or of more than 100 for several rounds, is planned, served or scored.
-- A panel that meets both limits is scored by its plan's threshold, and is never undecided if every tray is answered.
+- If a panel meets both limits and every tray is answered, `score` concludes just as `plan` said it would, and is never undecided.
 - The two chances that `score` works out for its report are the exact ones, and so are the two for `plan`.
 - Rounding a chance for print never lowers it, adds less than 0.01 of a percentage point, and never takes it across its limit.
 
-These proofs stop at the numbers. Writing them as digits, each in its own sentence, is only tested.
+These chances assume that tasters are drawn at random, that a noticer gets every tray right, and that every guess is independent of the others.
 
 **Serving orders**
-- The orders that are dealt from are every possible one for the test, once each.
-- `orders` prints valid CSV with a row for each tray, and its `order` column has the orders that were dealt, in sequence.
-- On that sheet, every possible order is used equally often, or within one. That's also true of the rows down to any point, so a tasting that goes from the top can stop early. Skipping a row can upset the balance.
+- `orders` prints valid CSV with a row for each tray, and each row has a possible order for the test.
+- On that sheet, every possible order is used equally often, or within one. That's also true of the rows from the top down to any point. Skipping a row can upset the balance.
 
-The numbers of the tasters and rounds, the cups' codes, that a code doesn't give its oil away, and that any order can come first are only tested.
+The rest of the sheet is only tested: the numbering of tasters and rounds, the cups' codes, that a code doesn't give its oil away, and that any order can come first.
 
 **Answers**
 - An answer is right exactly when it picks all the cups of one oil and no others, going by the order and codes in its own row. In a duo-trio, that has to be the reference's oil.
 - The odds of a guess are those in the first table: for a random pick on any one order, and for any favorite pick on a random order.
 - A sheet is only scored if all of it is valid CSV.
 - The count that `score` concludes from has each answered row of the sheet once, and leaves out those with no answer. Everyone on the sheet has exactly one row for each round, and no other.
-- The odds go by how many rows each taster answered. The two counts that are kept for each under "By taster" are those of their own rows.
-- Apart from the check of its tray, a row that gets as far as being marked is refused exactly when its round isn't one of the tasting's, its taster is blank or already has that round, its order isn't one of the test's, a code is blank or repeated, or it has an answer that doesn't name the right number of its cups. The sheet then gets no conclusion. The check for missing rounds refuses a sheet exactly when someone lacks one.
-- Given a seed and a size, `score` concludes only if the sheet has each tray exactly as often as `orders` prints it for them, and no other. A sheet that does is never refused over its trays.
+- The odds go by how many rows each taster answered. Under "By taster", each one's score counts just the rows with their name.
+- Marking refuses a row exactly when it has one of these mistakes, and the sheet then gets no conclusion:
+  - Its round isn't one of the tasting's.
+  - Its taster is blank, or already has a row for that round.
+  - Its order isn't one of the test's.
+  - A code is blank or repeated.
+  - It has an answer that doesn't name the right number of its cups.
+- The check for missing rounds refuses a sheet exactly when someone lacks one.
+- Given a seed and a size, `score` concludes only if the sheet has each tray exactly as often as `orders` prints it for them, and no other. A sheet that does is never refused over its trays. The names and rounds beside the trays aren't compared with the printed ones.
 - The check behind the caution about unbalanced orders is right for the rows that were answered.
 
-These proofs follow the sheet from its bytes, but take its tidying as given. So it's only tested that the separator and the columns are found, that spaces, case and invisible characters are ignored, that an answer is split at `+`, how a round may be written, and which names count as the same. One person under two different names counts twice, if each name has a row for every round. A row here is what CSV takes for one, so noticing rows that were lost to stray quotes or zero bytes is only tested too.
+These proofs are about the rows as the program reads them. Part of that reading is only tested: finding the separator and the columns, ignoring spaces, case and invisible characters, splitting an answer at `+`, reading a round, and deciding which names are the same. So is noticing rows that were lost to stray quotes or zero bytes. One person under two different names counts twice, if each name has a row for every round.
 
 ## What's only tested
 Besides what's named above:
