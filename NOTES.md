@@ -1,7 +1,7 @@
 # Notes
 
 ## Open questions about the spec
-- **What if rounding up for `--booths` breaks a limit?** The ticket rounds the panel up to whole sittings, but a larger panel isn't always enough. For a triangle at 5%, 10% and 30%, `--booths 6` would turn 53 into 54, which misses 12.06% of the time. Rule 3 outranks the ticket, so `plan` adds whole sittings until both limits are met, and invites 60. If that would pass the largest panel, it refuses. The owner may prefer a refusal in every such case, or a line that says why 54 was passed over.
+None.
 
 ## Rules that must always hold
 1. I'm told that two oils are similar enough only on evidence that they are, and never just because no difference showed. However many trays each taster answers, oils that too many can tell apart pass as similar no more often than my limit allows.
@@ -27,6 +27,7 @@
 - A sheet with more rows than the largest panel has trays, answered or not, is refused before any of them is looked at. That's 20000 rows, or 100 for each of several rounds. It goes for an old sheet that `orders` printed, too.
 - The list of larger sizes stops at the largest panel, and a plan for that size has none.
 - If the fewest rounds is 1, the report is the one without `--rounds`, so its larger sizes may pass 100.
+- If rounding up for `--booths` would break a limit, `plan` goes on to the first full size that meets both, and doesn't say which sizes it passed over.
 - `--rounds fewest` needs `--tasters`, so it can't be used with `--booths`.
 - The numbers of tasters and sittings are written without commas, as `--tasters` takes them.
 - Cup codes are three digits, and differ within a taster's tray. Another tray may use the same code for either oil.
