@@ -1,5 +1,5 @@
 // The question that a tasting asks, and what counts as evidence for each answer.
-import ./binomial { all_ways, ways_at_least }
+import ./binomial { all_ways, ways_at_least, ways_at_most }
 import ./crowd { Crowd }
 import ./fraction { Fraction }
 import ./method { Method }
@@ -70,4 +70,9 @@ pub spec fn Design.shows_difference(self, trays: Int, right: Int) -> Bool {
 // depends on how many trays each taster answered.
 pub spec fn Design.shows_similarity(self, trays: [Size], right: Int) -> Bool {
   is_within(@crowd.ways_at_most(trays, right), @crowd.all_ways(trays), @miss)
+}
+
+// A sign of a mistake in the tasting: even guessers would score this low less than 1 time in 100.
+pub spec fn Design.is_far_below_guessing(self, trays: Int, right: Int) -> Bool {
+  ways_at_most(@guessing, trays, right) * 100 < all_ways(@guessing, trays)
 }

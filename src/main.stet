@@ -268,6 +268,10 @@ const unchecked_notice = """
   """
 
 fn print_findings(design: Design, score: Score) {
+  claim io.printed() is some(output)
+    and output.ends_with("{report.low_score_caution}\n")
+      == design.is_far_below_guessing(score.trays.sum(), score.right)
+
   Console.print(report.describe_findings(design, score, verdict.weigh(design, score)))
 }
 

@@ -2,6 +2,7 @@
 import csv
 import random { Rng }
 import server/scenarios { CommandResult, run_command, write_file }
+import ./model { Question }
 
 fn with_tool(scene: fn()) { scenarios.run(main, autostart: false, scene) }
 
@@ -845,5 +846,33 @@ test "the caution about a low score comes before a sheet's other remarks" with s
           Salma: 0 of 3
           Karim: 0 of 2
         """)
+  })
+}
+
+type FewRounds = Int where 1 <= it <= 4
+
+test "whatever the limits and rounds, just the scores that guessers seldom sink to get a caution" (
+  question: Question,
+  tasters: SmallPanel,
+  rounds: FewRounds,
+) with scenarios {
+  Question { method, false_alarm, miss, noticers } = question
+  command = "score {method.name.replace("_", "-")} --tasters {tasters} --rounds {rounds} "
+    + "--alpha {false_alarm}% --beta {miss}% --pd {noticers}%"
+  with_tool(() => {
+    for right in 0..=tasters * rounds / 2 {
+      result = run_command("{command} --right {right}")
+      expect result.exit_code == 0
+      expect result.stdout.count(too_low) == Int(question.needs_caution(tasters * rounds, right))
+    }
+  })
+}
+
+test "the caution about a low score follows any conclusion" with scenarios {
+  (risks, conclusion) =
+    each(("--alpha 99.9% --beta 10%", "different"), ("--alpha 5% --beta 0.000001%", "undecided"))
+  with_tool(() => {
+    output = run_command("score triangle {risks} --pd 30% --right 9 --tasters 53").stdout
+    expect output.contains("\nConclusion: {conclusion}\n") and output.ends_with("\n\n{too_low}\n")
   })
 }

@@ -67,6 +67,12 @@ pub fn is_rare(some_counts: [Integer], all_counts: [Integer], percent: Int) -> B
   total(some_counts).mul_int(100).compare(total(all_counts).mul_int(percent)) <= 0
 }
 
+// True if guessers would score this low or lower less than 1 time in 100.
+pub fn Question.needs_caution(self, trays: Int, right: Int) -> Bool {
+  guessing = @scores(0, trays)
+  total(guessing[..right + 1]).mul_int(100).compare(total(guessing)) < 0
+}
+
 // Writes a chance as a percentage that's rounded up to two places.
 pub fn figure(some_counts: [Integer], all_counts: [Integer]) -> Text {
   division = total(some_counts).mul_int(10_000).div_rem_floor(total(all_counts))

@@ -8,6 +8,11 @@ import ./verdict { Evidence, Findings, Score }
 
 const larger_sizes_shown = 10
 
+pub const low_score_caution = """
+  Caution: even guessers would score this low less than 1 time in 100.
+    Check the instructions, the pouring and the sheet before you rely on it.
+  """
+
 fn introduce(method: Method) -> Text {
   guess = method.guess()
   "{method.title} test: {method.task}. A guess is right {guess.part} time in {guess.whole}."
