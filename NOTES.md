@@ -15,6 +15,7 @@ None.
 9. A sheet that any version of `orders` printed for up to 20000 tasters, and that's properly filled in, always passes its own check. So what a seed prints can never change.
 10. Every search ends, and I'm told that no panel will do only if none up to the largest does. That's 20000 for one round, and 100 for more. Likewise, I'm told that no number of rounds will do only if none up to 25 does, and that none fills its sittings only if no such panel meets both limits.
 11. The number of tasters that I'm told to invite fills every sitting. Sittings are counted in tasters, however many rounds there are.
+12. I'm cautioned about a low score exactly when guessers would score that low less than 1 time in 100.
 
 ## Other rules
 - Evidence of both kinds gives "different", which is the cautious answer, with a remark that fewer people notice than the limit.
@@ -41,5 +42,6 @@ None.
 - `--seed` or `--tasters` alone with a sheet is a wrong command line. So is `--seed` with no sheet, or `--right` with one.
 - A tray with a blank answer is left out of the count, and the report says how many were. With one round, it calls them tasters.
 - With several rounds, a taster who answered nothing isn't counted as one, but is listed under "By taster" with 0 of 0. Names there are in the order of their first rows, and spelled as those rows look.
+- The caution about a low score comes right after the conclusion, before any other remark.
 - If the answered orders aren't balanced, the sheet is still scored, with a caution.
 - Output that can't be written exits with 101, or with 141 if the pipe was closed.

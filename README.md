@@ -63,6 +63,8 @@ For a sheet that was made by hand, leave out both options. Its rows are then tak
 | similar enough | It isn't different, and if `--noticers` could tell, a panel would score this low no more often than `--miss` |
 | undecided | Neither. This doesn't mean that the oils are alike |
 
+If even guessers would score this low or lower less than 1 time in 100, a caution follows the conclusion, whatever the limits and rounds. Check the instructions, the pouring and the sheet before you rely on it: tasters who can all tell, but are asked for the wrong cup, get none right.
+
 The exit code is 0 for any conclusion, 1 for a mistake in a sheet, and 2 for a wrong command line, a file that can't be read, or limits that no panel meets, or with `--booths` none that fills its sittings.
 
 The odds assume that each taster has one tray, unless you give `--rounds`, answers alone, and is drawn at random from the people whom you care about. **Fix the panel size before anyone tastes.** If you add tasters or stop early because of the answers so far, your limits no longer hold.
@@ -90,10 +92,11 @@ The sheet has a `round` column, and goes round by round. Every taster needs exac
 With two or more rounds, or with `fewest`, the largest panel is 100. `--rounds 1` is the same as leaving it out.
 
 ## What's proved
-These hold for any limits, panel size, number of rounds, seed or sheet, in any run that finishes. They're about the numbers and conclusions that the program works out. Writing those into a report is only tested.
+These hold for any limits, panel size, number of rounds, seed or sheet, in any run that finishes. They're about the numbers and conclusions that the program works out. Writing those into a report is only tested, except for the caution about a low score.
 
 **Conclusions and plans**
 - The conclusion for a count of right answers is the one in the table above. So "similar enough" always rests on its own evidence.
+- The printed findings end with the caution about a low score exactly when guessers would score that low or lower, over all the answered trays, less than 1 time in 100. That a sheet's other remarks come after it is only tested.
 - If nobody can tell, the chance of "different" is within `--false-alarm`. If `--noticers` or more can, the chance of "similar enough" is within `--miss`. Both hold for any number of trays from each taster, if that number doesn't depend on the answers.
 - The smallest panel that `plan` finds meets both limits, and no smaller one does, whatever score is taken to mean different. The same goes for the fewest rounds.
 - Each search always ends. It gives up exactly when no panel up to the largest, or no number of rounds up to 25, meets both limits.
@@ -138,4 +141,4 @@ Besides what's named above:
 - The line, the count, the taster and the round that a failed check names, and the spelling of the names under "By taster".
 - The wording of reports, cautions and refusals, the list of larger panels, the count of sittings, and the exit codes.
 
-The tests also compare sizes, conclusions and printed chances with a slow model that uses the textbook formula, and for several rounds combines the tasters' own scores one by one.
+The tests also compare sizes, conclusions, printed chances and the caution about a low score with a slow model that uses the textbook formula, and for several rounds combines the tasters' own scores one by one.

@@ -69,6 +69,8 @@ pub fn Chance.meets(self, limit: Percent) -> Bool {
   @ways.mul_int(all_units).compare(@total.mul_int(limit.units)) <= 0
 }
 
+pub fn Chance.is_under_one_in(self, times: Int) -> Bool { @ways.mul_int(times).compare(@total) < 0 }
+
 // A chance as it's printed. One that's too small to show is printed as under some percentage.
 type Figure = zero | under(Percent) | rounded_up(Percent)
 

@@ -48,13 +48,15 @@ fn explain_verdict(design: Design, findings: Findings) -> Text {
 }
 
 pub fn describe_findings(design: Design, score: Score, findings: Findings) -> Text {
+  claim result.ends_with(low_score_caution) == findings.is_far_below_guessing
+
   source = if design.rounds == 1 {
     ""
   } else {
     ", from {score.trays.size.with_noun("taster", "tasters")}"
   }
 
-  """
+  text = """
     {introduce(design.method)}
     Right answers: {score.right} of {score.trays.sum()}{source}
 
@@ -68,6 +70,7 @@ pub fn describe_findings(design: Design, score: Score, findings: Findings) -> Te
     Conclusion: {findings.verdict.text}
       {explain_verdict(design, findings)}
     """
+  if findings.is_far_below_guessing { "{text}\n\n{low_score_caution}" } else { text }
 }
 
 // Lists what about a sheet could make its odds wrong.

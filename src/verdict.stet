@@ -21,7 +21,12 @@ pub fn Score.full(tasters: Size, right: Int, rounds: Size = 1) -> Score {
 // The chance of so extreme a score, and whether that's small enough to count.
 pub data Evidence { chance: Chance, is_enough: Bool }
 
-pub data Findings { verdict: Verdict, difference: Evidence, similarity: Evidence }
+pub data Findings {
+  verdict: Verdict,
+  difference: Evidence,
+  similarity: Evidence,
+  is_far_below_guessing: Bool,
+}
 
 // A small but real difference can give both kinds of evidence. NOTES.md says why that's
 // `different`.
@@ -38,6 +43,7 @@ pub fn weigh(design: Design, score: Score) -> Findings {
   claim result.similarity.is_enough == shows_similarity
   claim (result.verdict == :different) == shows_difference
   claim (result.verdict == :similar) == (shows_similarity and not shows_difference)
+  claim result.is_far_below_guessing == design.is_far_below_guessing(score.trays.sum(), score.right)
 
   // The chance that guessers score this high.
   claim result.difference.chance.is_exactly(
@@ -51,7 +57,8 @@ pub fn weigh(design: Design, score: Score) -> Findings {
     design.crowd.all_ways(score.trays),
   )
 
-  this_high = Tally.of(design.guessing, score.trays.sum(), score.right).at_least()
+  guessers = Tally.of(design.guessing, score.trays.sum(), score.right)
+  this_high = guessers.at_least()
   this_low = if score.trays.all(count => count == 1) {
     // These answers are independent, which is far quicker for a large panel.
     proof crowd.single_trays_are_binomial(design.crowd, design.noticing, score.trays, score.right)
@@ -62,5 +69,10 @@ pub fn weigh(design: Design, score: Score) -> Findings {
 
   difference = Evidence { is_enough: this_high.meets(design.false_alarm), chance: this_high }
   similarity = Evidence { is_enough: this_low.meets(design.miss), chance: this_low }
-  Findings { verdict: decide(difference.is_enough, similarity.is_enough), difference, similarity }
+  Findings {
+    verdict: decide(difference.is_enough, similarity.is_enough),
+    difference,
+    similarity,
+    is_far_below_guessing: guessers.at_most().is_under_one_in(100),
+  }
 }
