@@ -876,3 +876,13 @@ test "the caution about a low score follows any conclusion" with scenarios {
     expect output.contains("\nConclusion: {conclusion}\n") and output.ends_with("\n\n{too_low}\n")
   })
 }
+
+test "ditto marks don't hide a taster if the line between them ends in a lone CR" with scenarios {
+  text = "taster,order,cup1,cup2,cup3,answer,notes\n1,AAB,885,155,195,195,bitter\n"
+    + "2,BBA,463,237,588,588,\"\r3,ABB,758,945,893,945,\"\n4,BAA,506,605,332,506,\n"
+  with_tool(() => {
+    expect run_command("score triangle {limits} -", input: text) == sheet_refused(
+      "line 3: a quote isn't closed on this line, so another taster's row is inside its cell"
+    )
+  })
+}
