@@ -227,6 +227,62 @@ test "wherever quotes are typed, a sheet is either refused or has all of its ans
   expect results == read(method, saved(plain, ','))
 }
 
+const line_endings: List<Text> = [
+  "\n",
+  "\r\n",
+  "\r",
+  "\n\r",
+  "\r\r\n",
+  "\u{b}",
+  "\u{c}",
+  "\u{85}",
+  "\u{2028}",
+  "\u{2029}",
+]
+
+test "however each line ends, a sheet is either refused or has all of its answers counted" (
+  method: Method,
+  responses: [Response; 4],
+  seed: u64,
+) {
+  plain = filled_rows(method, responses, seed).map(row => row + [""])
+  var rng = random.new(seed), moved = List.filled_by(plain[0].size, at => at)
+  rng.shuffle(edit moved)
+  separator = one_of([",", ";", "\t", "|"], edit rng)
+
+  // The lines from `first` up to `last` have the odd ending, and quotes may join them into one.
+  first = rng.below(plain.size - 1)
+  last = first + 1 + rng.below(plain.size - 1 - first)
+  (usual, odd) = (one_of(["\n", "\r\n"], edit rng), each(line_endings))
+  for quoted in 0..=moved.size {
+    var text = ""
+    for at, row in plain {
+      var cells = moved.map(column => copy row[column])
+      if quoted < cells.size and at == first { cells[quoted].insert(0, "\"") }
+      if quoted < cells.size and at == last { cells[quoted].add("\"") }
+      text.add("{cells.join(separator)}{if first <= at < last { odd } else { usual }}")
+    }
+
+    results = read(method, text) catch _ { continue }
+
+    // `score` refuses a sheet that's all header, since it has no answers.
+    if results.tasters.is_empty() { continue }
+    expect results == read(method, saved(plain, ','))
+  }
+}
+
+test "whether a note is taken for a row doesn't depend on how its lines end" (seed: u64) {
+  var rng = random.new(seed), note = ""
+  for _ in 0..rng.below(12) {
+    note.add(one_of(["A:AB,", "A:AB\n", "amer,", ",", "\n"], edit rng))
+  }
+
+  ending = each(line_endings.filter(one => one.char_count() == 1 or one == "\r\n"))
+  sheet = "{plain_header},notes\n{plain_row},"
+  expect mistake_in(:duo_trio, "{sheet}\"{note.replace("\n", ending)}\"")
+    == mistake_in(:duo_trio, "{sheet}\"{note}\"")
+}
+
 test "a note of several lines is accepted, even if it mentions an order" {
   note = each("bitter, green, almond,\nartichoke, tomato, pepper", "served late,\nA:AB")
   text = "{plain_header},notes\n{plain_row},\"{note}\"\n"
