@@ -9,7 +9,7 @@ None.
 3. The panel size or number of rounds that I'm given meets both of my error limits exactly as I stated them, and no smaller one does. With `--booths`, the number that I'm told to invite meets them too, and no smaller one that fills its sittings does.
 4. Every possible serving order is used equally often, or within one of that, wherever on the sheet the tasting stops.
 5. The odds of a guess are the true ones for the test, whichever cup a taster favors.
-6. Each answer counts once, against the cups that were served, and each taster counts as one person. An answer that can't be read is never scored as right or wrong.
+6. Each answer counts once, against the cups that were served, and each taster counts as one person, whatever the sheet's line endings. An answer that can't be read is never scored as right or wrong.
 7. The chances that I'm shown are the ones that the conclusion or the plan rests on, and are never understated.
 8. When I give the seed and size, I get a conclusion only if the sheet has exactly the trays that were printed.
 9. A sheet that any version of `orders` printed for up to 20000 tasters, and that's properly filled in, always passes its own check. So what a seed prints can never change.
@@ -36,7 +36,7 @@ None.
 - Every cell is read as it looks. Invisible characters are ignored, and so are the kind and number of spaces between words.
 - One bad row refuses the whole sheet, by its line. That includes a row with more or fewer cells than the header, an order from another test, and a taster who appears twice in a round, ignoring case and the forms of letters, such as ligatures. A sheet with no answers is refused too, and so is one with a zero byte, which is a sign of damage.
 - A round is written in plain digits, so `01`, `+1`, `1.0` and `١` are refused. With one round, a `round` column is ignored, and the message for a repeated taster mentions `--rounds`.
-- A quoted cell may have several lines. But if it holds as many cells as a row, with a serving order among them, the sheet is refused, since stray quotes have hidden a taster.
+- A quoted cell may have several lines, which end in LF, CR LF, CR or any other of Unicode's line breaks. But if it holds as many cells as a row, with a serving order among them, the sheet is refused, since stray quotes have hidden a taster.
 - A checked sheet is refused by its first bad row, whether that has a wrong tray or another mistake. Missing trays are only reported if no row is bad. Each message about trays says that the seed or size, or with several rounds their number, may be wrong instead. The check doesn't tie a tray to its taster or its round.
 - If no row is bad and no tray is missing, the first taster from the top who has no row for some round refuses the sheet. The message names them and the lowest such round.
 - `--seed` or `--tasters` alone with a sheet is a wrong command line. So is `--seed` with no sheet, or `--right` with one.

@@ -130,7 +130,7 @@ The rest of the sheet is only tested: the numbering of tasters and rounds, the c
 - Given a seed and a size, `score` concludes only if the sheet has each tray exactly as often as `orders` prints it for them, and no other. A sheet that does is never refused over its trays. The names and rounds beside the trays aren't compared with the printed ones.
 - The check behind the caution about unbalanced orders is right for the rows that were answered.
 
-These proofs are about the rows as the program reads them. Part of that reading is only tested: finding the separator and the columns, ignoring spaces, case and invisible characters, splitting an answer at `+`, reading a round, and deciding which names are the same. So is noticing rows that were lost to stray quotes or zero bytes. One person under two different names counts twice, if each name has a row for every round.
+These proofs are about the rows as the program reads them. Part of that reading is only tested: finding the separator and the columns, ignoring spaces, case and invisible characters, splitting an answer at `+`, reading a round, and deciding which names are the same. So is noticing rows that were lost to stray quotes, odd line endings or zero bytes. One person under two different names counts twice, if each name has a row for every round.
 
 ## What's only tested
 Besides what's named above:

@@ -359,9 +359,10 @@ fn check_quotes(method: Method, rounds: Rounds, lines: [Line], separator: csv.Se
 
 // A note may have several lines too, but not a whole row's cells with a serving order among them.
 fn holds_a_row(method: Method, rounds: Rounds, text: Str, separator: csv.Separator) -> Bool {
-  if not text.has('\n') { return false }
+  if not text.chars.any(char => grid.is_line_break(char)) { return false }
 
-  pieces = text.lines()
+  pieces = grid.with_plain_line_endings(text)
+    .lines()
     .flat_map(line => line.split(separator).map(piece => grid.as_seen(piece).upper_ascii()))
   pieces.size >= columns(method, rounds).size
     and method.orders().any(order => pieces.has(order.text()))
