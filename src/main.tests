@@ -886,3 +886,56 @@ test "ditto marks don't hide a taster if the line between them ends in a lone CR
     )
   })
 }
+
+test "a name with a curly apostrophe isn't another taster" with scenarios {
+  text = """
+    taster,order,cup1,cup2,cup3,answer
+    M'hamed,AAB,885,155,195,195
+    M\u{2019}hamed,BBA,463,237,588,588
+    Amina,ABB,758,945,893,758
+    """
+  with_tool(() => {
+    expect run_command("score triangle {limits} - --seed 7 --tasters 3", input: text)
+      == sheet_refused(
+        "line 3: this taster is also on line 2, and may only taste once without --rounds"
+      )
+  })
+}
+
+test "names that look alike share their rounds, and are spelled as in their first rows"
+    with scenarios {
+  text = """
+    taster,round,order,cup1,cup2,cup3,answer
+    M\u{2019}hamed,1,AAB,587,758,945,945
+    Fatima-Zahra,1,BBA,892,506,605,892
+    محمد,1,ABB,331,520,242,331
+    كريم,1,BAA,220,255,686,255
+    M\u{2bc}hamed,2,ABA,700,353,775,353
+    Fatima\u{2011}Zahra,2,BAB,215,137,632,137
+    محم\u{640}د,2,ABB,257,532,180,532
+    \u{6a9}ر\u{6cc}م,2,BAA,223,841,986,841
+    """
+  with_tool(() => {
+    expect run_command("score triangle {limits} - --seed 7 --tasters 4 --rounds 2", input: text)
+      == printed("""
+        Triangle test: pick the odd cup from three. A guess is right 1 time in 3.
+        Right answers: 4 of 8, from 4 tasters
+
+        Evidence of a difference: no
+          If nobody could tell, the chance of 4 or more right
+          would be 25.87%, which is over your limit of 5%.
+        Evidence of similarity: no
+          If 30% of people could tell, the chance of 4 or fewer right
+          would be 55.13%, which is over your limit of 10%.
+
+        Conclusion: undecided
+          No difference was shown, but that doesn't show that the oils are alike.
+
+        By taster:
+          M\u{2019}hamed: 2 of 2
+          Fatima-Zahra: 1 of 2
+          محمد: 1 of 2
+          كريم: 0 of 2
+        """)
+  })
+}
