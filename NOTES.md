@@ -34,7 +34,7 @@ None.
 - Cup codes are three digits, and differ within a taster's tray. Another tray may use the same code for either oil.
 - A sheet is CSV in UTF-8, separated by commas, semicolons, tabs or bars. Empty rows are skipped, and the first other row is the header. Columns are found by name, and only added ones may share a name.
 - Every cell is read as it looks. Invisible characters are ignored, and so are the kind and number of spaces between words.
-- One bad row refuses the whole sheet, by its line. That includes a row with more or fewer cells than the header, an order from another test, and a taster who appears twice in a round, ignoring case and the forms of letters, such as ligatures. A sheet with no answers is refused too, and so is one with a zero byte, which is a sign of damage.
+- One bad row refuses the whole sheet, by its line. That includes a row with more or fewer cells than the header, an order from another test, and a taster who appears twice in a round, ignoring case, the forms of letters, such as ligatures, and the look-alikes that README.md lists. A name that's nothing but tatweels is blank. A sheet with no answers is refused too, and so is one with a zero byte, which is a sign of damage.
 - A round is written in plain digits, so `01`, `+1`, `1.0` and `١` are refused. With one round, a `round` column is ignored, and the message for a repeated taster mentions `--rounds`.
 - A quoted cell may have several lines, which end in LF, CR LF, CR or any other of Unicode's line breaks. But if it holds as many cells as a row, with a serving order among them, the sheet is refused, since stray quotes have hidden a taster.
 - A checked sheet is refused by its first bad row, whether that has a wrong tray or another mistake. Missing trays are only reported if no row is bad. Each message about trays says that the seed or size, or with several rounds their number, may be wrong instead. The check doesn't tie a tray to its taster or its round.

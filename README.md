@@ -48,6 +48,18 @@ Keep the seed and the size for step 3. Leave out `--seed` for a new sheet each t
 
 Under `answer`, write the code of the cup that the taster picks, or for a tetrad the codes of either pair, as in `885+155`. Everyone who tastes has to answer, even by guessing. You may replace the tasters' numbers with names, and add columns. Write each taster one way only: `1`, `01` and `١` are three tasters, and a name with a dropped accent is another one too.
 
+When names are compared, case, invisible characters and forms such as ligatures don't count, and nor do these look-alikes:
+
+| These | Count as |
+|-|-|
+| `‘` `’` `ʼ` (U+2018, U+2019, U+02BC) | the plain apostrophe |
+| `‐` `‑` `–` (U+2010, U+2011, U+2013) | the plain hyphen |
+| Persian yeh (U+06CC) | Arabic yeh (U+064A) |
+| Keheh (U+06A9) | Arabic kaf (U+0643) |
+| The tatweel (U+0640) | nothing, since it's ignored |
+
+Names that differ in any other look-alike stay different people.
+
 **3. Score the filled sheet,** or just the counts, with the same limits.
 
     out/tasters score triangle --false-alarm 5% --miss 10% --noticers 30% sheet.csv --seed 7 --tasters 53

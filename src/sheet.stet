@@ -493,9 +493,24 @@ fn plain_number(text: Str) -> Int? {
   if "{number}" == text { number } else { none }
 }
 
-// Two names are one taster's if they differ only in case or in the forms of their letters, such as
-// the ligatures and joined Arabic letters that get pasted from a PDF.
-fn taster_key(name: Str) -> Text { unicode.name_key(grid.as_seen(unicode.nfkc(name))) }
+// Two names are one taster's if they differ only in case, in a few look-alikes or in the forms of
+// their letters, such as the ligatures and joined Arabic letters that get pasted from a PDF.
+fn taster_key(name: Str) -> Text {
+  // NFKC comes first, since a joined form may stand for a look-alike.
+  var plain = ""
+  for char in unicode.nfkc(name).chars {
+    match char {
+      '\u{2018}' | '\u{2019}' | '\u{2bc}' => plain.push('\'')
+      '\u{2010}' | '\u{2011}' | '\u{2013}' => plain.push('-')
+      '\u{6cc}' => plain.push_char('\u{64a}')  // Persian yeh is Arabic yeh.
+      '\u{6a9}' => plain.push_char('\u{643}')  // Keheh is kaf.
+      '\u{640}' => {}                          // The tatweel only stretches a word.
+      else => plain.push_char(char)
+    }
+  }
+
+  unicode.name_key(grid.as_seen(plain))
+}
 
 fn cell(names: [Text], cells: [Text], column: Str) -> Text {
   grid.as_seen(cells[names.find(column) else panic("the header has been checked")])

@@ -309,6 +309,7 @@ test "a taster can't count twice through a difference that nobody can see" {
 }
 
 expect mistake_in(:duo_trio, sheet_for("Amina", "\u{200f}")) == "3: the taster is blank"
+expect mistake_in(:duo_trio, sheet_for("Amina", "\u{640}")) == "3: the taster is blank"
 
 test "two cups' codes can't differ only in what nobody can see" {
   expect mistake_in(:duo_trio, "{plain_header}\n1,A:AB,101,101\u{200f},101")
