@@ -939,3 +939,34 @@ test "names that look alike share their rounds, and are spelled as in their firs
         """)
   })
 }
+
+test "a search over several rounds that gives up suggests other rounds before looser limits"
+    with scenarios {
+  command = "plan triangle --false-alarm 5% --miss 10% --noticers 15%"
+  with_tool(() => {
+    expect run_command("{command} --rounds 2") == CommandResult {
+      exit_code: 2,
+      stderr: "tasters: no panel of up to 100 meets both limits, so try another number of --rounds, "
+        + "or looser limits: a larger --noticers, --false-alarm or --miss\n",
+    }
+
+    expect run_command("{command} --rounds 3").stdout.contains("meets both limits is 82.")
+  })
+}
+
+test "a risk of 0 isn't told that 100% would do" with scenarios {
+  with_tool(() => {
+    range = "must be above 0% and below 100%, written as 2.5% or 0.025, to at most 14 places"
+    expect run_command("plan triangle --false-alarm 0 --miss 10% --noticers 30%")
+      == refused("--false-alarm {range}")
+    expect run_command("plan triangle --false-alarm 5% --miss 0 --noticers 30%")
+      == refused("--miss {range}")
+  })
+}
+
+test "a size that's too large for an Int is told the largest panel for its rounds" with scenarios {
+  with_tool(() => {
+    expect run_command("plan triangle {limits} --rounds 3 --tasters 99999999999999999999999")
+      == refused("--tasters: must be at least 1, and at most 100")
+  })
+}
