@@ -970,3 +970,66 @@ test "a size that's too large for an Int is told the largest panel for its round
       == refused("--tasters: must be at least 1, and at most 100")
   })
 }
+
+test "a search that gives up suggests other rounds exactly when it had several" with scenarios {
+  (rounds, booths) = (each(1, 2, 3, 25), each("", "--booths 5"))
+  with_tool(() => {
+    result = run_command("plan triangle --alpha 5% --beta 10% --pd 1% --rounds {rounds} {booths}")
+    (advice, looser) = result.stderr.cut_text("looser")
+    expect result.exit_code == 2 and looser is not none
+    expect advice.contains("--rounds") == (rounds > 1)
+  })
+}
+
+test "a limit's refusal allows 100% exactly when the option does" with scenarios {
+  command = each("plan triangle --tasters 9", "score triangle --right 3 --tasters 9")
+  (option, others) = each(
+    ("--false-alarm", "--miss 10% --noticers 30%"),
+    ("--alpha", "--miss 10% --noticers 30%"),
+    ("--miss", "--false-alarm 5% --noticers 30%"),
+    ("--beta", "--false-alarm 5% --noticers 30%"),
+    ("--noticers", "--false-alarm 5% --miss 10%"),
+  )
+  with_tool(() => {
+    whole = run_command("{command} {others} {option} 100%")
+    is_allowed = whole.exit_code == 0
+    expect is_allowed or whole.stderr.contains("below 100%")
+    for value in ["0", "0%", "-5%", "100.01%", "1", "5", "2,5%", "many", "0.000000000000015%"] {
+      result = run_command("{command} {others} {option} {value}")
+      expect result.exit_code == 2
+      expect result.stderr.contains("at most 100%") == is_allowed
+      expect result.stderr.contains("below 100%") == not is_allowed
+    }
+  })
+}
+
+test "a size that's refused is told the largest panel that the same command takes" with scenarios {
+  (command, rounds) = each(
+    ("plan triangle {limits}", each("1", "2", "25", "fewest")),
+    ("orders triangle --seed 7", each("1", "2", "25")),
+    ("score triangle {limits} --right 5", each("1", "2", "25")),
+    ("score triangle {limits} a.csv --seed 7", each("1", "2", "25")),
+  )
+  largest = if rounds == "1" { 20_000 } else { 100 }
+  with_tool(() => {
+    for digits in [6, 18, 19, 20, 40, 5000] {
+      for size in ["9".repeat(digits), "+{"9".repeat(digits)}", "-{"9".repeat(digits)}"] {
+        for options in [
+          "--tasters {size} --rounds {rounds}",
+          "--rounds {rounds} --tasters={size}",
+        ] {
+          expect run_command("{command} {options}")
+            == refused("--tasters: must be at least 1, and at most {largest}")
+        }
+      }
+    }
+  })
+}
+
+test "a size has to be an integer" with scenarios {
+  size = each("many", "2.5", "1e2", "+", "+-5", "99999999999999999999999x")
+  with_tool(() => {
+    expect run_command("{each(commands)} --tasters {size}")
+      == refused("--tasters has to be an integer")
+  })
+}
