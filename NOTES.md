@@ -24,6 +24,7 @@ None.
 - A limit is above 0%, and the two risks are below 100%. A percentage with more than 14 decimal places is refused, not rounded. So is a bare number of 1 or more, which may have lost its % sign.
 - A chance that equals its limit is within it.
 - A chance is printed rounded up, to two decimal places or as many as its limit has, so it never looks to be on the wrong side of the limit.
+- A refusal that gives a range gives the one that the command takes: below 100% for the two risks, and the largest panel for its rounds, however long the number that was typed.
 - An option that's given twice is refused.
 - A sheet with more rows than the largest panel has trays, answered or not, is refused before any of them is looked at. That's 20000 rows, or 100 for each of several rounds. It goes for an old sheet that `orders` printed, too.
 - The list of larger sizes stops at the largest panel, and a plan for that size has none.

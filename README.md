@@ -101,7 +101,7 @@ The first finds the smallest panel for six rounds, which is 15, or checks your o
 
 The sheet has a `round` column, and goes round by round. Every taster needs exactly one row for each round, under the same name, so a name that's misspelled in some of its rows refuses the sheet. For a tray that wasn't tasted, keep the row and leave its answer blank. That leaves out just that tray, and the odds go by how many trays each taster answered. A sheet's report ends with each taster's own score. `--right` is only for a tasting in which every tray was answered.
 
-With two or more rounds, or with `fewest`, the largest panel is 100. `--rounds 1` is the same as leaving it out.
+With two or more rounds, or with `fewest`, the largest panel is 100. If no such panel meets your limits in the rounds that you gave, `plan` suggests another number of rounds, and then looser limits. `--rounds 1` is the same as leaving it out.
 
 ## What's proved
 These hold for any limits, panel size, number of rounds, seed or sheet, in any run that finishes. They're about the numbers and conclusions that the program works out. Writing those into a report is only tested, except for the caution about a low score.

@@ -29,13 +29,49 @@ type Command =
   | orders(test: Method, Serving)  // print balanced serving orders, as a CSV sheet to fill in
   | score(test: Method, Limits, Answers)  // conclude different, similar enough or undecided
 
+// A percentage that's given for a risk, so that a refusal names a risk's range.
+data RiskPercent { percent: Percent }
+
+RiskPercent is Shown {
+  fn text(self) -> Text { "{@percent}" }
+}
+
+RiskPercent is FromText {
+  misfit = "must be above 0% and below 100%, written as 2.5% or 0.025, to at most 14 places"
+
+  fn read(text: Str) -> RiskPercent? { RiskPercent { percent: try Percent.read(text) } }
+}
+
+type StatedRisk = RiskPercent where Risk.of(it.percent) is not none, "must be below 100%"
+
 data Limits {
-  false_alarm: Risk,  // the limit on finding a difference that nobody can taste, such as 5%
-  miss: Risk,         // the limit on missing one that too many can, such as 10%
-  noticers: Percent,  // the share of people who notice that would be too many, such as 30%
+  false_alarm: StatedRisk,  // the limit on finding a difference that nobody can taste, such as 5%
+  miss: StatedRisk,         // the limit on missing one that too many can, such as 10%
+  noticers: Percent,        // the share of people who notice that would be too many, such as 30%
 }
 
 type Count = Int where it >= 0, "can't be negative"
+
+// The value of --tasters. Its range depends on --rounds, so any integer is read, and left for
+// `check_size`. One that doesn't fit in an Int is read as the largest that does.
+data Headcount { size: Int }
+
+Headcount is Shown {
+  fn text(self) -> Text { "{@size}" }
+}
+
+Headcount is FromText {
+  misfit = "has to be an integer"
+
+  fn read(text: Str) -> Headcount? {
+    size = text.parse_int() catch problem {
+      if problem is :malformed { return none }
+      Int.max_value()
+    }
+
+    Headcount { size }
+  }
+}
 
 type PlanRounds = fixed(Rounds) | fewest
 
@@ -57,14 +93,14 @@ PlanRounds is FromText {
 }
 
 data Plan {
-  tasters: Int?,  // check a panel of this size, in place of finding the smallest
+  tasters: Headcount?,  // check a panel of this size, in place of finding the smallest
   // how many trays each taster gets, from 1 to 25, or fewest to find that for --tasters
   rounds: PlanRounds = :fixed(1),
   booths: Booths?,  // round the smallest panel up to full sittings of this many
 } where tasters is none or booths is none, "--booths can't be used with --tasters"
 
 data Serving {
-  tasters: Int,        // how many will taste
+  tasters: Headcount,  // how many will taste
   rounds: Rounds = 1,  // how many trays each taster gets
   seed: u64?,          // print the same sheet as an earlier run that had this seed
 }
@@ -72,14 +108,15 @@ data Serving {
 data Answers {
   sheet: cli.FileOrDash?,  // the sheet from `orders`, filled in, or - for standard input
   right: Count?,  // with no sheet, how many answers were right
-  tasters: Int?,  // how many the sheet was printed for, or with no sheet, how many answered
+  tasters: Headcount?,  // how many the sheet was printed for, or with no sheet, how many answered
   rounds: Rounds = 1,  // how many trays each taster got
   seed: u64?,  // with --tasters, check the sheet against the one that this seed printed
 }
 
 Command is cli.Cli
-Plan is cli.Cli { rounds as "--rounds N" }
-Answers is cli.Cli { sheet as "SHEET" }
+Plan is cli.Cli { tasters as "--tasters N", rounds as "--rounds N" }
+Serving is cli.Cli { tasters as "--tasters N" }
+Answers is cli.Cli { sheet as "SHEET", tasters as "--tasters N" }
 
 Limits is cli.Cli {
   false_alarm as "--alpha --false-alarm PERCENT",
@@ -89,17 +126,15 @@ Limits is cli.Cli {
 
 fn Limits.design(self, method: Method, rounds: Rounds) -> Design {
   claim result.method == method and result.noticers == @noticers and result.rounds == rounds
-  claim result.false_alarm == @false_alarm and result.miss == @miss
+  claim result.false_alarm == @false_alarm.percent and result.miss == @miss.percent
 
-  Design(method, @false_alarm, @miss, @noticers, rounds)
-}
-
-fn wrong_size(largest: Int) -> cli.Error {
-  cli.invalid("tasters", "--tasters: must be at least 1, and at most {largest}")
+  Design(method, @false_alarm.percent, @miss.percent, @noticers, rounds)
 }
 
 fn check_size(tasters: Int?, largest: Int) {
-  if tasters is some(size) and not (1 <= size <= largest) { fail wrong_size(largest) }
+  if tasters is some(size) and not (1 <= size <= largest) {
+    fail cli.invalid("tasters", "--tasters: must be at least 1, and at most {largest}")
+  }
 }
 
 // Why a run stopped, and its exit code: 1 for a mistake in a sheet, or 2 for a sheet that couldn't
@@ -154,9 +189,15 @@ fn run_plan(design: Design, tasters: Int?, booths: Booths?) {
   Console.print(match tasters {
     some(size) => report.describe_chosen_panel(panel.of_size(design, size))
     none => {
+      advice = if design.rounds == 1 {
+        "looser ones"
+      } else {
+        "another number of --rounds, or looser limits"
+      }
+
       smallest = panel.smallest(design) else fail Refusal {
         exit_code: 2,
-        message: "no panel of up to {max_tasters(design.rounds)} meets both limits, so try looser ones: "
+        message: "no panel of up to {max_tasters(design.rounds)} meets both limits, so try {advice}: "
           + "a larger --noticers, --false-alarm or --miss",
       }
 
@@ -189,18 +230,23 @@ fn run_fewest_rounds(design: Design, tasters: Int?) {
 fn run_orders(method: Method, serving: Serving) {
   claim if succeeds {
     io.printed() is some(output)
-      and sheet.is_balanced_sheet(method, serving.tasters * serving.rounds, serving.rounds, output)
+      and sheet.is_balanced_sheet(
+        method,
+        serving.tasters.size * serving.rounds,
+        serving.rounds,
+        output,
+      )
   }
 
   claim if succeeds and serving.seed is some(given) {
-    if sheet.write(method, serving.tasters, given, serving.rounds) returns text {
+    if sheet.write(method, serving.tasters.size, given, serving.rounds) returns text {
       io.printed() == text
     }
   }
 
-  check_size(serving.tasters, max_tasters(serving.rounds))
+  check_size(serving.tasters.size, max_tasters(serving.rounds))
   seed = serving.seed else u64(Random.below(1_000_000_000))
-  io.with_stdout(add => add(sheet.write(method, serving.tasters, seed, serving.rounds)))
+  io.with_stdout(add => add(sheet.write(method, serving.tasters.size, seed, serving.rounds)))
   (values, rounds) = if serving.rounds == 1 {
     ("both values", "")
   } else {
@@ -209,7 +255,7 @@ fn run_orders(method: Method, serving: Serving) {
 
   io.print_error("""
     Keep this sheet from the tasters. To print it again, use --seed {seed}.
-    Keep {values} for score, which checks the sheet with them: --seed {seed} --tasters {serving.tasters}{rounds}
+    Keep {values} for score, which checks the sheet with them: --seed {seed} --tasters {serving.tasters.size}{rounds}
     Under "answer", write {sheet.answer_form(method)}.
     """)
 }
@@ -280,7 +326,7 @@ fn run_score(design: Design, answers: Answers) {
   claim before verdict.weigh(asked, _) { asked == design }
   claim before verdict.weigh(_, score) {
     if answers.sheet is none {
-      answers.tasters is some(tasters)
+      answers.tasters?.size is some(tasters)
         and score.trays == design.trays_each(tasters)
         and answers.right == score.right
     } else {
@@ -301,7 +347,7 @@ fn run_score(design: Design, answers: Answers) {
   claim before verdict.weigh(_, _) {
     if answers.sheet is not none and (answers.seed is not none or answers.tasters is not none) {
       answers.seed is some(seed)
-        and answers.tasters is some(tasters)
+        and answers.tasters?.size is some(tasters)
         and any io.Reader.read_all(_, _) returned bytes {
           bytes.utf8() is some(text)
             and if sheet.rows_in(design.method, text, design.rounds) returns rows
@@ -324,10 +370,10 @@ fn run_score(design: Design, answers: Answers) {
     }
   }
 
-  check_size(answers.tasters, max_tasters(design.rounds))
-  match (answers.sheet, answers.right, answers.tasters) {
+  check_size(answers.tasters?.size, max_tasters(design.rounds))
+  match (answers.sheet, answers.right, answers.tasters?.size) {
     (some(file), none, _) => {
-      printed = match (answers.tasters, answers.seed) {
+      printed = match (answers.tasters?.size, answers.seed) {
         (some(tasters), some(seed)) =>
           some(sheet.printed_rows(design.method, tasters, seed, design.rounds))
         (none, none) => none
@@ -353,20 +399,12 @@ fn run_score(design: Design, answers: Answers) {
   }
 }
 
-fn read_command() -> Command {
-  cli.read<Command>("tasters", reject_repeats: true) catch e {
-    // This is a number that's too large even for an Int.
-    if e.reason == :invalid and e.name == "--tasters" { fail wrong_size(max_tasters(1)) }
-    fail e
-  }
-}
-
 fn run() {
-  match read_command() {
+  match cli.read<Command>("tasters", reject_repeats: true) {
     :odds(method) => Console.print(report.describe_odds(method))
     :plan(method, limits, plan) => match plan.rounds {
-      :fixed(rounds) => run_plan(limits.design(method, rounds), plan.tasters, plan.booths)
-      :fewest => run_fewest_rounds(limits.design(method, 1), plan.tasters)
+      :fixed(rounds) => run_plan(limits.design(method, rounds), plan.tasters?.size, plan.booths)
+      :fewest => run_fewest_rounds(limits.design(method, 1), plan.tasters?.size)
     }
     :orders(method, serving) => run_orders(method, serving)
     :score(method, limits, answers) => run_score(limits.design(method, answers.rounds), answers)
