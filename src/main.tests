@@ -1033,3 +1033,13 @@ test "a size has to be an integer" with scenarios {
       == refused("--tasters has to be an integer")
   })
 }
+
+test "the help says that --right is only for a tasting with no round left out" with scenarios {
+  with_tool(() => {
+    help = run_command("score --help").stdout.lines()
+    expect help.any(
+      line => line.starts_with("  --right N ")
+        and line.contains("only for when each taster answered every round")
+    )
+  })
+}
