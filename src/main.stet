@@ -107,10 +107,11 @@ data Serving {
 
 data Answers {
   sheet: cli.FileOrDash?,  // the sheet from `orders`, filled in, or - for standard input
-  right: Count?,  // with no sheet, how many answers were right
+  // with no sheet, how many answers were right: only for when each taster answered every round
+  right: Count?,
   tasters: Headcount?,  // how many the sheet was printed for, or with no sheet, how many answered
-  rounds: Rounds = 1,  // how many trays each taster got
-  seed: u64?,  // with --tasters, check the sheet against the one that this seed printed
+  rounds: Rounds = 1,   // how many trays each taster got
+  seed: u64?,           // with --tasters, check the sheet against the one that this seed printed
 }
 
 Command is cli.Cli
