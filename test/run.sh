@@ -93,6 +93,17 @@ expect_text out ' of 2500, from 100 tasters'
 expect_text out 'Conclusion: similar enough'
 [ "$(grep -c '^  [0-9]*: [0-9]* of 25$' out)" = 100 ] || { echo "expected 100 tasters: $(cat out)"; exit 1; }
 
+# The caution about a low score is exact at the largest sizes too.
+expect_caution_up_to() {
+  expect_exit 0 "$PROGRAM" score triangle $limits --right "$1" $2
+  expect_text out 'Caution: even guessers would score this low'
+  expect_exit 0 "$PROGRAM" score triangle $limits --right $(($1 + 1)) $2
+  if grep -q Caution out; then echo "expected no caution: $(cat out)"; exit 1; fi
+}
+
+expect_caution_up_to 6511 '--tasters 20000'
+expect_caution_up_to 778 '--tasters 100 --rounds 25'
+
 # The slowest searches over several rounds.
 hard='--false-alarm 5% --miss 5% --noticers 0.12345678901237%'
 expect_exit 2 "$PROGRAM" plan triangle $hard --rounds 25
