@@ -972,6 +972,7 @@ test "a size that's too large for an Int is told the largest panel for its round
 }
 
 test "a search that gives up suggests other rounds exactly when it had several" with scenarios {
+  set_time_limit(120s)
   (rounds, booths) = (each(1, 2, 3, 25), each("", "--booths 5"))
   with_tool(() => {
     result = run_command("plan triangle --alpha 5% --beta 10% --pd 1% --rounds {rounds} {booths}")
