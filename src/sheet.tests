@@ -271,6 +271,24 @@ test "however each line ends, a sheet is either refused or has all of its answer
   }
 }
 
+test "line endings that CSV doesn't know can't join all of the rows in groups" (
+  method: Method,
+  responses: [Response; 5],
+  seed: u64,
+) {
+  plain = filled_rows(method, responses, seed)
+  lines = plain.map(row => "{row.join(",")},notes")
+  (odd, group_size) = (each("\u{b}", "\u{c}", "\u{85}", "\u{2028}", "\u{2029}"), each(2, 3, 6))
+  text = lines.chunks(group_size).map(group => group.join(odd)).join("\n")
+  expect mistake_in(method, text)
+    == "1: a taster's row has run into the header, so save the sheet with LF or CR LF line endings"
+}
+
+test "a heading may have several lines" {
+  text = "{plain_header},\"tasting{each(line_endings)}notes\"\n{plain_row},bitter\n"
+  expect read(:duo_trio, text).score() == Score.full(1, 1)
+}
+
 test "whether a note is taken for a row doesn't depend on how its lines end" (seed: u64) {
   var rng = random.new(seed), note = ""
   for _ in 0..rng.below(12) {
