@@ -37,7 +37,7 @@ None.
 - Every cell is read as it looks. Invisible characters are ignored, and so are the kind and number of spaces between words.
 - One bad row refuses the whole sheet, by its line. That includes a row with more or fewer cells than the header, an order from another test, and a taster who appears twice in a round, ignoring case, the forms of letters, such as ligatures, and the look-alikes that README.md lists. A name that's nothing but tatweels is blank. A sheet with no answers is refused too, and so is one with a zero byte, which is a sign of damage.
 - A round is written in plain digits, so `01`, `+1`, `1.0` and `١` are refused. With one round, a `round` column is ignored, and the message for a repeated taster mentions `--rounds`.
-- A quoted cell may have several lines, which end in LF, CR LF, CR or any other of Unicode's line breaks. But if it holds as many cells as a row, with a serving order among them, the sheet is refused, since stray quotes have hidden a taster.
+- A quoted cell may have several lines, which end in LF, CR LF, CR or any other of Unicode's line breaks. But if it holds as many cells as a row, with a serving order among them, the sheet is refused, since stray quotes have hidden a taster. Outside quotes, only LF and CR LF end a row, and a sheet is refused if another line break has joined a taster's row to the header.
 - A checked sheet is refused by its first bad row, whether that has a wrong tray or another mistake. Missing trays are only reported if no row is bad. Each message about trays says that the seed or size, or with several rounds their number, may be wrong instead. The check doesn't tie a tray to its taster or its round.
 - If no row is bad and no tray is missing, the first taster from the top who has no row for some round refuses the sheet. The message names them and the lowest such round.
 - `--seed` or `--tasters` alone with a sheet is a wrong command line. So is `--seed` with no sheet, or `--right` with one.

@@ -288,6 +288,7 @@ pub fn read(
   header = lines.first() else Line { number: 1, cells: [] }
   names = grid.column_names(header.cells)
   check_columns(method, rounds, names, header.number)
+  check_header_end(method, rounds, header, separator)
   most = max_tasters(rounds)
   if lines[1..].get(most * rounds) is some(extra) {
     in_rows = if rounds == 1 { "" } else { ", which for {rounds} rounds is {most * rounds} rows" }
@@ -353,6 +354,18 @@ fn check_quotes(method: Method, rounds: Rounds, lines: [Line], separator: csv.Se
         line: line.number,
         message: "a quote isn't closed on this line, so another taster's row is inside its cell",
       }
+    }
+  }
+}
+
+// Outside quotes, CSV reads past any line break but LF and CR. That leaves a row with too many
+// cells, which is only missed if the header has been joined to a row as well.
+fn check_header_end(method: Method, rounds: Rounds, header: Line, separator: csv.Separator) {
+  text = header.cells.join("{Char(separator)}").replace("\r", " ").replace("\n", " ")
+  if holds_a_row(method, rounds, text, separator) {
+    fail Mistake {
+      line: header.number,
+      message: "a taster's row has run into the header, so save the sheet with LF or CR LF line endings",
     }
   }
 }

@@ -264,9 +264,6 @@ test "however each line ends, a sheet is either refused or has all of its answer
     }
 
     results = read(method, text) catch _ { continue }
-
-    // `score` refuses a sheet that's all header, since it has no answers.
-    if results.tasters.is_empty() { continue }
     expect results == read(method, saved(plain, ','))
   }
 }
