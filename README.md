@@ -46,6 +46,8 @@ A size that would break a limit is passed over, so `--booths 6` invites 60, and 
 
 Keep the seed and the size for step 3. Leave out `--seed` for a new sheet each time, and `orders` tells you the seed that it chose. A row such as `1,AAB,885,155,195,` says to serve taster 1 oil A in cups 885 and 155, and then oil B in cup 195. In a duo-trio, `A:BA` has A as the reference, and then B and A in the coded cups.
 
+**Pour by the row, and never by the code alone,** because one code may stand for both oils in different rows.
+
 Under `answer`, write the code of the cup that the taster picks, or for a tetrad the codes of either pair, as in `885+155`. Everyone who tastes has to answer, even by guessing. You may replace the tasters' numbers with names, and add columns. Write each taster one way only: `1`, `01` and `١` are three tasters, and a name with a dropped accent is another one too.
 
 When names are compared, case, invisible characters and forms such as ligatures don't count, and nor do these look-alikes:
@@ -99,7 +101,11 @@ The first finds the smallest panel for six rounds, which is 15, or checks your o
     out/tasters score triangle --false-alarm 5% --miss 10% --noticers 30% sheet.csv --seed 7 --tasters 12 --rounds 11
     out/tasters score triangle --false-alarm 5% --miss 10% --noticers 30% --right 50 --tasters 12 --rounds 11
 
-The sheet has a `round` column, and goes round by round. Every taster needs exactly one row for each round, under the same name, so a name that's misspelled in some of its rows refuses the sheet. For a tray that wasn't tasted, keep the row and leave its answer blank. That leaves out just that tray, and the odds go by how many trays each taster answered. A sheet's report ends with each taster's own score. `--right` is only for a tasting in which every tray was answered.
+The sheet has a `round` column, and goes round by round. Its orders are balanced down the sheet, but not within one sitting or for one taster.
+
+**Always score such a sheet with `--rounds`.** Without that option, the `round` column is ignored, so renumbering the tasters makes each tray count as another person.
+
+Every taster needs exactly one row for each round, under the same name, so a name that's misspelled in some of its rows refuses the sheet. For a tray that wasn't tasted, keep the row and leave its answer blank. That leaves out just that tray, and the odds go by how many trays each taster answered. A sheet's report ends with each taster's own score. `--right` is only for a tasting in which every tray was answered.
 
 With two or more rounds, or with `fewest`, the largest panel is 100. If no such panel meets your limits in the rounds that you gave, `plan` suggests another number of rounds, and then looser limits. `--rounds 1` is the same as leaving it out.
 
