@@ -6,7 +6,7 @@ test "four guessers in a triangle test get three or more right 9 times in 81" {
 }
 
 fn expect_textbook_odds(tally: Tally) {
-  counts = model.distribution(tally.odds.part, tally.odds.whole, tally.tasters)
+  counts = model.distribution(tally.odds.part, tally.odds.whole, tally.trays)
   total = model.total(counts)
   expect tally.at_least() == Chance { ways: model.total(counts[tally.right..]), total }
   expect tally.at_most() == Chance { ways: model.total(counts[..tally.right + 1]), total }

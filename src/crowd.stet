@@ -81,7 +81,7 @@ fn ways_by_guesses(crowd: Crowd, trays: Int, right: Int) -> List<Integer> {
   for noticed in reverse 0..right + 1 {
     invariant ways.size == trays + 1 - noticed
     invariant guesses.odds == crowd.guess
-      and guesses.tasters == ways.size
+      and guesses.trays == ways.size
       and guesses.right == ways.size - wrong
     invariant every guessed in 0..ways.size {
       ways[guessed].value() == crowd.ways_beside([], trays - guessed, guessed, right)

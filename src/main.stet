@@ -383,7 +383,7 @@ fn run_score(design: Design, answers: Answers) {
 
       results = load_sheet(design, file, printed)
       print_findings(design, results.score())
-      for caution in report.cautions(design, results) { Console.print("\n{caution}") }
+      for remark in report.remarks_on_sheet(design, results) { Console.print("\n{remark}") }
       if design.rounds > 1 { Console.print("\n{report.describe_tasters(results)}") }
       if answers.seed is none { io.print_error(unchecked_notice) }
     }

@@ -3,9 +3,9 @@ import ./method { Answer, Method, Order }
 
 // What a row says.
 pub data Row {
-  name: Text,    // The taster, as this row spells them.
-  taster: Text,  // The same for all spellings of one name.
-  round: Int?,   // This is none if it isn't written as a number.
+  name: Text,      // The taster, as this row spells them.
+  name_key: Text,  // Only for comparing names: the same for all spellings of one.
+  round: Int?,     // This is none if it isn't written as a number.
   order: Text,
   codes: List<Text>,
   picks: List<Text>,  // The codes in its answer. There are none if that's blank.
@@ -34,7 +34,7 @@ spec fn Row.has_clear_answer(self, method: Method) -> Bool {
 pub spec fn Row.is_clear(self, method: Method) -> Bool {
   has_known_order = any order in method.orders() { order.spelling() == @order }
   has_clear_codes = not @codes.has("") and has_no_repeats(@codes)
-  @taster != ""
+  @name_key != ""
     and has_known_order
     and has_clear_codes
     and (@has_clear_answer(method) or not @is_answered())
@@ -63,7 +63,7 @@ pub fn Row.mark(self, method: Method) -> Trial? {
 
   claim if succeeds and result is some(trial) { trial.order.spelling() == @order }
 
-  if @taster.is_empty() { fail Flaw.blank_taster }
+  if @name_key.is_empty() { fail Flaw.blank_taster }
   orders = method.orders()
   order = orders.first_where(each => each.text() == @order) else fail Flaw.unknown_order
   if @codes.has("") or Set.of(@codes).size < @codes.size { fail Flaw.unclear_codes }

@@ -35,30 +35,32 @@ pub spec fn no_sittings_will_do(design: Design, booths: Booths, low: Int, high: 
 // True if this is a tally of guesses, and has the highest score that doesn't show a difference.
 spec fn is_borderline(design: Design, guessers: Tally) -> Bool {
   guessers.odds == design.guessing
-    and not design.shows_difference(guessers.tasters, guessers.right)
-    and design.shows_difference(guessers.tasters, guessers.right + 1)
+    and not design.shows_difference(guessers.trays, guessers.right)
+    and design.shows_difference(guessers.trays, guessers.right + 1)
 }
 
 // A number of tasters, with the highest score from them that doesn't show a difference.
-//
-// A Tally takes each tray for a taster of its own. That's right for guessers, but for a public in
-// which too many can tell, it's only right for one round. It's what makes a large panel quick.
-pub type Panel { pub readonly design: Design, size: Size, guessers: Tally, noticers: Tally? }
+pub type Panel {
+  pub readonly design: Design,
+  size: Size,
+  guessing_tally: Tally,   // That score's chances if nobody can tell.
+  noticing_tally: Tally?,  // And if too many can, for one round, whose trays are independent.
+}
   claim @size <= if @design.rounds == 1 { 20_000 } else { 100 }
-  claim is_borderline(@design, @guessers) and @guessers.tasters == @size * @design.rounds
-  claim if @noticers is some(tally) {
+  claim is_borderline(@design, @guessing_tally) and @guessing_tally.trays == @size * @design.rounds
+  claim if @noticing_tally is some(tally) {
     @design.rounds == 1
       and tally.odds == @design.noticing
-      and tally.tasters == @size
-      and tally.right == @guessers.right
+      and tally.trays == @size
+      and tally.right == @guessing_tally.right
   }
 
 pub fn Panel.tasters(self) -> Int { @size }
 
-pub fn Panel.trays(self) -> Int { @guessers.tasters }
+pub fn Panel.trays(self) -> Int { @guessing_tally.trays }
 
 // The lowest score that shows a difference. If no score does, it's one more than `trays`.
-pub fn Panel.threshold(self) -> Int { @guessers.right + 1 }
+pub fn Panel.threshold(self) -> Int { @guessing_tally.right + 1 }
 
 // The chance of reaching the threshold if nobody can tell.
 pub fn Panel.false_alarm(self) -> Chance {
@@ -67,7 +69,7 @@ pub fn Panel.false_alarm(self) -> Chance {
     all_ways(@design.guessing, @tasters() * @design.rounds),
   )
 
-  @guessers.above()
+  @guessing_tally.above()
 }
 
 // The chance of falling short of the threshold if too many can tell.
@@ -77,7 +79,7 @@ pub fn Panel.miss(self) -> Chance {
     @design.crowd.all_ways(@design.trays_each(@tasters())),
   )
 
-  match @noticers {
+  match @noticing_tally {
     some(tally) => {
       proof crowd.single_trays_are_binomial(
         @design.crowd,
@@ -87,7 +89,7 @@ pub fn Panel.miss(self) -> Chance {
       )
       tally.at_most()
     }
-    none => @design.crowd.at_most(List.filled(@size, Size(@design.rounds)), @guessers.right)
+    none => @design.crowd.at_most(List.filled(@size, Size(@design.rounds)), @guessing_tally.right)
   }
 }
 
@@ -102,8 +104,8 @@ pub fn Panel.is_enough(self) -> Bool {
 fn Panel.empty(design: Design) -> Panel {
   claim result.design == design and result.tasters() == 0
 
-  noticers: Tally? = if design.rounds == 1 { Tally(design.noticing) } else { none }
-  Panel { design, size: 0, guessers: Tally(design.guessing), noticers }
+  noticing_tally: Tally? = if design.rounds == 1 { Tally(design.noticing) } else { none }
+  Panel { design, size: 0, guessing_tally: Tally(design.guessing), noticing_tally }
 }
 
 // Returns the panel with one more taster.
@@ -111,25 +113,25 @@ pub fn Panel.grown(self) -> Panel {
   require @tasters() < max_tasters(@design.rounds)
   claim result.design == @design and result.tasters() == @tasters() + 1
 
-  var guessers = with_tray(@design, @guessers)
+  var guessers = with_tray(@design, @guessing_tally)
   for round in 1..@design.rounds {
-    invariant is_borderline(@design, guessers) and guessers.tasters == @guessers.tasters + round
+    invariant is_borderline(@design, guessers) and guessers.trays == @guessing_tally.trays + round
 
     guessers = with_tray(@design, guessers)
   }
 
-  noticers = @noticers.map(tally => tally.with_answer(guessers.right > tally.right))
-  Panel { design: @design, size: @size + 1, guessers, noticers }
+  noticing_tally = @noticing_tally.map(tally => tally.with_answer(guessers.right > tally.right))
+  Panel { design: @design, size: @size + 1, guessing_tally: guessers, noticing_tally }
 }
 
 // One more tray raises the highest score that doesn't show a difference by one or not at all.
 fn with_tray(design: Design, guessers: Tally) -> Tally {
   proved require is_borderline(design, guessers)
-  claim is_borderline(design, result) and result.tasters == guessers.tasters + 1
+  claim is_borderline(design, result) and result.trays == guessers.trays + 1
   claim 0 <= result.right - guessers.right <= 1
 
-  proof one_more_tray(design, guessers.tasters, guessers.right)
-  proof one_more_tray(design, guessers.tasters, guessers.right + 1)
+  proof one_more_tray(design, guessers.trays, guessers.right)
+  proof one_more_tray(design, guessers.trays, guessers.right + 1)
   unraised = guessers.with_answer(false)
   if unraised.above().meets(design.false_alarm) { unraised } else { guessers.with_answer(true) }
 }
@@ -235,7 +237,7 @@ proof fn one_more_tray(design: Design, trays: Int, right: Int) {
   claim if design.shows_difference(trays + 1, right) { design.shows_difference(trays, right) }
   claim if design.shows_difference(trays, right) { design.shows_difference(trays + 1, right + 1) }
 
-  binomial.tail_grows_with_panel(design.guessing, trays, right)
+  binomial.tail_grows_with_trays(design.guessing, trays, right)
 }
 
 // A lower threshold gives too many false alarms, and a higher one can only add misses.

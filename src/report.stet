@@ -73,25 +73,25 @@ pub fn describe_findings(design: Design, score: Score, findings: Findings) -> Te
   if findings.is_far_below_guessing { "{text}\n\n{low_score_caution}" } else { text }
 }
 
-// Lists what about a sheet could make its odds wrong.
-pub fn cautions(design: Design, results: Results) -> List<Text> {
-  var notes = List<Text>()
+// Lists what about a sheet could make its odds wrong: trays with no answer, and unbalanced orders.
+pub fn remarks_on_sheet(design: Design, results: Results) -> List<Text> {
+  var remarks = List<Text>()
   if results.unanswered > 0 {
     noun = if design.rounds == 1 { "taster" } else { "tray" }
-    notes.push("""
+    remarks.push("""
       Left out: {results.unanswered.with_noun(noun, "{noun}s")} with no answer.
         That's only fair if they didn't taste. Anyone who tasted has to answer, even by guessing.
       """)
   }
 
   if not results.is_balanced(design.method) {
-    notes.push("""
+    remarks.push("""
       Caution: the serving orders that were answered aren't balanced.
         If tasters tend to favor one position, that could sway the result.
       """)
   }
 
-  notes
+  remarks
 }
 
 pub fn describe_tasters(results: Results) -> Text {

@@ -1,4 +1,4 @@
-// Who is served which order.
+// Which tray gets which order.
 import random { Rng }
 import ./method { Order }
 
@@ -9,41 +9,41 @@ pub spec fn is_balanced(orders: [Order], served: [Order]) -> Bool {
   }
 }
 
-// Gives each taster an order. They're dealt in shuffled rounds that have every order once, so the
+// Gives each tray an order. They're dealt in shuffled blocks that have every order once, so the
 // tasting is still balanced if it stops early.
-pub fn deal(orders: [Order], tasters: Size, edit rng: Rng) -> List<Order> {
+pub fn deal(orders: [Order], trays: Size, edit rng: Rng) -> List<Order> {
   require orders.size > 0, every order in orders { orders.count(each => each == order) == 1 }
-  claim result.size == tasters
+  claim result.size == trays
   claim every order in result { orders.has(order) }
-  claim every stop in 0..=tasters { is_balanced(orders, result[..stop]) }
+  claim every stop in 0..=trays { is_balanced(orders, result[..stop]) }
 
   var dealt = List<Order>()
-  spec var rounds = 0
+  spec var blocks = 0
   loop {
-    invariant every order in orders { dealt.count_of(order) == rounds }
+    invariant every order in orders { dealt.count_of(order) == blocks }
     invariant every stop in 0..=dealt.size { is_balanced(orders, dealt[..stop]) }
 
-    var round = copy orders
-    rng.shuffle(edit round)
-    waiting = tasters - dealt.size
-    if waiting <= round.size {
-      proof a_round_keeps_the_balance(orders, dealt, rounds, round[..waiting])
-      dealt.extend(round[..waiting])
+    var block = copy orders
+    rng.shuffle(edit block)
+    left = trays - dealt.size
+    if left <= block.size {
+      proof a_block_keeps_the_balance(orders, dealt, blocks, block[..left])
+      dealt.extend(block[..left])
       return dealt
     }
 
-    proof a_round_keeps_the_balance(orders, dealt, rounds, round)
-    dealt.extend(round)
-    spec rounds += 1
+    proof a_block_keeps_the_balance(orders, dealt, blocks, block)
+    dealt.extend(block)
+    spec blocks += 1
   }
 }
 
-// Partway through a round, each order has been served either once more or not yet.
-proof fn a_round_keeps_the_balance(orders: [Order], dealt: [Order], rounds: Int, round: [Order]) {
+// Partway through a block, each order has been served either once more or not yet.
+proof fn a_block_keeps_the_balance(orders: [Order], dealt: [Order], blocks: Int, block: [Order]) {
   require every order in orders {
-    dealt.count_of(order) == rounds and round.count_of(order) <= 1
+    dealt.count_of(order) == blocks and block.count_of(order) <= 1
   }
 
   require every stop in 0..=dealt.size { is_balanced(orders, dealt[..stop]) }
-  claim every stop in 0..=dealt.size + round.size { is_balanced(orders, (dealt + round)[..stop]) }
+  claim every stop in 0..=dealt.size + block.size { is_balanced(orders, (dealt + block)[..stop]) }
 }

@@ -1,11 +1,11 @@
 import random
 import ./method { Method }
 
-test "the orders are balanced wherever the tasting stops" (method: Method, tasters: u8, seed: u64) {
+test "the orders are balanced wherever the tasting stops" (method: Method, trays: u8, seed: u64) {
   var rng = random.new(seed)
-  dealt = deal(method.orders(), tasters, edit rng)
-  expect dealt.size == tasters
-  for served in 0..=tasters {
+  dealt = deal(method.orders(), trays, edit rng)
+  expect dealt.size == trays
+  for served in 0..=trays {
     uses = method.orders().map(order => dealt[..served].count(each => each == order))
     expect uses.sum() == served
     expect uses.all(one => uses.all(other => one <= other + 1))

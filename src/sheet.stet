@@ -125,7 +125,7 @@ pub table answer_form(method: Method) -> Str {
 // One person's part in a tasting.
 pub data Taster { name: Text, answered: Size = 0, right: Size = 0 }
 
-// `tasters` is in the order of their first rows, and its keys are the rows' `taster`.
+// `tasters` is in the order of their first rows, and its keys are the rows' `name_key`.
 pub data Results { trials: List<Trial>, unanswered: Size, tasters: Map<Text, Taster> }
 
 // How many trays each taster answered, for those who answered any.
@@ -185,39 +185,39 @@ pub spec fn can_be_trusted(method: Method, rounds: Int, rows: [Row]) -> Bool {
   every row in rows { row.is_clear(method) and has_known_round(row, rounds) }
     and every later in 0..rows.size {
       every earlier in 0..later {
-        rows[earlier].taster != rows[later].taster or rows[earlier].round != rows[later].round
+        rows[earlier].name_key != rows[later].name_key or rows[earlier].round != rows[later].round
       }
     }
 }
 
 spec fn has_rounds(taster: Text, rounds: Int, rows: [Row]) -> Bool {
   every round in 1..=rounds {
-    any row in rows { row.taster == taster and row.round == round }
+    any row in rows { row.name_key == taster and row.round == round }
   }
 }
 
 // True if everyone on the sheet has a row for every round.
 pub spec fn is_complete(rounds: Int, rows: [Row]) -> Bool {
-  every row in rows { has_rounds(row.taster, rounds, rows) }
+  every row in rows { has_rounds(row.name_key, rounds, rows) }
 }
 
 // Everyone on the sheet, once each, in the order of their first rows.
 spec fn tasters_in(rows: [Row]) -> [Text] {
   claim every taster: Text {
-    result.has(taster) == any row in rows { row.taster == taster }
+    result.has(taster) == any row in rows { row.name_key == taster }
   }
 
   last = rows.last() else return []
   earlier = tasters_in(rows[..rows.size - 1])
-  if earlier.has(last.taster) { earlier } else { earlier + [last.taster] }
+  if earlier.has(last.name_key) { earlier } else { earlier + [last.name_key] }
 }
 
 spec fn answers_from(taster: Text, rows: [Row]) -> Int {
-  rows.count(row => row.taster == taster and row.is_answered())
+  rows.count(row => row.name_key == taster and row.is_answered())
 }
 
 spec fn right_from(method: Method, taster: Text, rows: [Row]) -> Int {
-  rows.count(row => row.taster == taster and row.is_right(method))
+  rows.count(row => row.name_key == taster and row.is_right(method))
 }
 
 spec fn without_zeros(counts: [Int]) -> [Int] { counts.filter(count => count != 0) }
@@ -325,7 +325,7 @@ pub fn read(
   }
 
   if to_find is some(trays) {
-    trays.finish(row => register.lines.has((row.taster, row.round)))
+    trays.finish(row => register.lines.has((row.name_key, row.round)))
   }
 
   register.check_for_gaps()
@@ -402,7 +402,7 @@ type Register {
 }
   claim can_be_trusted(@method, @rounds, @rows)
   claim @results.counts(@method, @rows)
-  claim @lines.keys() == @rows.map(row => (row.taster, row.round))
+  claim @lines.keys() == @rows.map(row => (row.name_key, row.round))
 
 fn Register.new(method: Method, rounds: Rounds) -> Register {
   Register {
@@ -416,7 +416,7 @@ fn Register.new(method: Method, rounds: Rounds) -> Register {
 
 fn Register.add(edit self, row: Row, line: Int) {
   spec is_new = every earlier in (old @rows) {
-    earlier.taster != row.taster or earlier.round != row.round
+    earlier.name_key != row.name_key or earlier.round != row.round
   }
 
   claim succeeds == (row.is_clear(@method) and has_known_round(row, @rounds) and is_new)
@@ -431,7 +431,7 @@ fn Register.add(edit self, row: Row, line: Int) {
     }
   }
 
-  if @lines.get((row.taster, row.round)) is some(first) {
+  if @lines.get((row.name_key, row.round)) is some(first) {
     limit = if @rounds == 1 { "without --rounds" } else { "in each round" }
     fail Mistake {
       line,
@@ -444,7 +444,7 @@ fn Register.add(edit self, row: Row, line: Int) {
   }
 
   proof one_more_row(@method, @rows, row)
-  edit taster = @results.tasters.get_or_insert(row.taster, Taster { name: row.name })
+  edit taster = @results.tasters.get_or_insert(row.name_key, Taster { name: row.name })
   match take marked {
     some(trial) => {
       taster.answered += 1
@@ -454,7 +454,7 @@ fn Register.add(edit self, row: Row, line: Int) {
     none => @results.unanswered += 1
   }
 
-  @lines[(row.taster, row.round)] = line
+  @lines[(row.name_key, row.round)] = line
   @rows = proof_only(@rows + [row])
 }
 
@@ -476,9 +476,9 @@ fn Register.check_for_gaps(self) {
   }
 
   prove every key, _ in @results.tasters { has_rounds(key, @rounds, @rows) }
-  prove every row in @rows { @results.tasters.has(row.taster) } by {
-    prove tasters_in(@rows).has(row.taster)
-    prove @results.tasters.keys().has(row.taster)
+  prove every row in @rows { @results.tasters.has(row.name_key) } by {
+    prove tasters_in(@rows).has(row.name_key)
+    prove @results.tasters.keys().has(row.name_key)
   }
 }
 
@@ -487,7 +487,7 @@ fn tidy_row(method: Method, rounds: Rounds, names: [Text], cells: [Text]) -> Row
   answer = cell(names, cells, "answer")
   name = cell(names, cells, "taster")
   Row {
-    taster: taster_key(name),
+    name_key: taster_key(name),
     name,
     round: if rounds == 1 { 1 } else { plain_number(cell(names, cells, "round")) },
     order: cell(names, cells, "order").upper_ascii(),

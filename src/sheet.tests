@@ -90,8 +90,8 @@ test "a sheet may have been through a spreadsheet" {
 
   codes: List<Text> = ["101", "202", "303", "404"]
   expect rows_in(:tetrad, text) == [
-    Row { name: "Amina", taster: "amina", round: 1, order: "AABB", codes, picks: ["404", "303"] },
-    Row { name: "يوسف", taster: "يوسف", round: 1, order: "ABAB", codes, picks: ["101", "202"] },
+    Row { name: "Amina", name_key: "amina", round: 1, order: "AABB", codes, picks: ["404", "303"] },
+    Row { name: "يوسف", name_key: "يوسف", round: 1, order: "ABAB", codes, picks: ["101", "202"] },
   ]
 }
 
@@ -500,7 +500,7 @@ test "a tray that was printed twice has to be there twice" {
 
   (kept, gone) = each(("1", "2"), ("2", "1"), ("Amina", "1"))
   expect read(:duo_trio, "{plain_header}\n{kept},A:AB,101,202,", printed) fails :missing(1, row)
-    and row.taster == gone
+    and row.name_key == gone
 }
 
 type SmallPanel = Int where 1 <= it <= 9

@@ -28,8 +28,8 @@ pub data Findings {
   is_far_below_guessing: Bool,
 }
 
-// A small but real difference can give both kinds of evidence. NOTES.md says why that's
-// `different`.
+// A small but real difference can give both kinds of evidence. That's `different`, which is the
+// cautious answer for a producer who doesn't want the change to be noticed.
 table decide(shows_difference: Bool, shows_similarity: Bool) -> Verdict {
   true  | _     => :different
   false | true  => :similar

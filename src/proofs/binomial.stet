@@ -1,23 +1,23 @@
 part of binomial
 
 // A tail is its first term and the rest.
-pub proof fn tail_step(odds: Fraction, tasters: Int, right: Int) {
-  claim ways_at_least(odds, tasters, right)
-    == ways_exactly(odds, tasters, right) + ways_at_least(odds, tasters, right + 1)
+pub proof fn tail_step(odds: Fraction, trays: Int, right: Int) {
+  claim ways_at_least(odds, trays, right)
+    == ways_exactly(odds, trays, right) + ways_at_least(odds, trays, right + 1)
 
-  if tasters > 0 {
-    tail_step(odds, tasters - 1, right - 1)
-    tail_step(odds, tasters - 1, right)
+  if trays > 0 {
+    tail_step(odds, trays - 1, right - 1)
+    tail_step(odds, trays - 1, right)
   }
 }
 
 // How a term changes with one more right answer, and with one more wrong one.
-proof fn neighboring_terms(odds: Fraction, tasters: Int, right: Int) {
-  require tasters >= 0
-  claim ways_exactly(odds, tasters + 1, right + 1) * (right + 1)
-    == ways_exactly(odds, tasters, right) * odds.part * (tasters + 1)
-  claim ways_exactly(odds, tasters + 1, right) * (tasters + 1 - right)
-    == ways_exactly(odds, tasters, right) * (odds.whole - odds.part) * (tasters + 1)
+proof fn neighboring_terms(odds: Fraction, trays: Int, right: Int) {
+  require trays >= 0
+  claim ways_exactly(odds, trays + 1, right + 1) * (right + 1)
+    == ways_exactly(odds, trays, right) * odds.part * (trays + 1)
+  claim ways_exactly(odds, trays + 1, right) * (trays + 1 - right)
+    == ways_exactly(odds, trays, right) * (odds.whole - odds.part) * (trays + 1)
 }
 
 // Dividing a multiple leaves nothing over.
@@ -27,43 +27,42 @@ proof fn exact_quotient(quotient: Int, factor: Int, divisor: Int) {
 }
 
 // A higher score is no easier to reach.
-pub proof fn tail_shrinks(odds: Fraction, tasters: Int, low: Int, high: Int) {
+pub proof fn tail_shrinks(odds: Fraction, trays: Int, low: Int, high: Int) {
   decreases high - low
   claim if low <= high {
-    ways_at_least(odds, tasters, high) <= ways_at_least(odds, tasters, low)
+    ways_at_least(odds, trays, high) <= ways_at_least(odds, trays, low)
   }
 
   if low < high {
-    tail_step(odds, tasters, low)
-    tail_shrinks(odds, tasters, low + 1, high)
+    tail_step(odds, trays, low)
+    tail_shrinks(odds, trays, low + 1, high)
   }
 }
 
-// One more taster adds either nothing or one to the score.
-pub proof fn tail_grows_with_panel(odds: Fraction, tasters: Int, right: Int) {
-  require tasters >= 0
-  claim ways_at_least(odds, tasters + 1, right + 1)
-    <= odds.whole * ways_at_least(odds, tasters, right)
-  claim odds.whole * ways_at_least(odds, tasters, right) <= ways_at_least(odds, tasters + 1, right)
+// One more tray adds either nothing or one to the score.
+pub proof fn tail_grows_with_trays(odds: Fraction, trays: Int, right: Int) {
+  require trays >= 0
+  claim ways_at_least(odds, trays + 1, right + 1) <= odds.whole * ways_at_least(odds, trays, right)
+  claim odds.whole * ways_at_least(odds, trays, right) <= ways_at_least(odds, trays + 1, right)
 }
 
 // Every case has a score of 0 or more.
-pub proof fn no_score_is_negative(odds: Fraction, tasters: Int, right: Int) {
+pub proof fn no_score_is_negative(odds: Fraction, trays: Int, right: Int) {
   require right <= 0
-  claim ways_at_least(odds, tasters, right) == all_ways(odds, tasters)
+  claim ways_at_least(odds, trays, right) == all_ways(odds, trays)
 
-  if tasters > 0 {
-    no_score_is_negative(odds, tasters - 1, right - 1)
-    no_score_is_negative(odds, tasters - 1, right)
+  if trays > 0 {
+    no_score_is_negative(odds, trays - 1, right - 1)
+    no_score_is_negative(odds, trays - 1, right)
   }
 }
 
-// A score stays this low if the last taster is wrong, or if the others left room for one more.
-pub proof fn head_step(odds: Fraction, tasters: Int, right: Int) {
-  require tasters >= 0
-  claim ways_at_most(odds, tasters + 1, right)
-    == odds.part * ways_at_most(odds, tasters, right - 1)
-      + (odds.whole - odds.part) * ways_at_most(odds, tasters, right)
+// A score stays this low if the last tray is wrong, or if the others left room for one more.
+pub proof fn head_step(odds: Fraction, trays: Int, right: Int) {
+  require trays >= 0
+  claim ways_at_most(odds, trays + 1, right)
+    == odds.part * ways_at_most(odds, trays, right - 1)
+      + (odds.whole - odds.part) * ways_at_most(odds, trays, right)
 }
 
 // A weighted mean of two numbers grows with each of them, and with the weight on the higher.

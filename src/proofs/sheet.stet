@@ -40,16 +40,16 @@ proof fn spelling_keeps_the_balance(method: Method, rounds: Rounds, dealt: [Orde
 proof fn one_more_row(method: Method, rows: [Row], row: Row) {
   claim every key: Text {
     answers_from(key, rows + [row])
-      == answers_from(key, rows) + Int(row.taster == key and row.is_answered())
+      == answers_from(key, rows) + Int(row.name_key == key and row.is_answered())
   }
 
   claim every key: Text {
     right_from(method, key, rows + [row])
-      == right_from(method, key, rows) + Int(row.taster == key and row.is_right(method))
+      == right_from(method, key, rows) + Int(row.name_key == key and row.is_right(method))
   }
 
-  claim if not tasters_in(rows).has(row.taster) {
-    answers_from(row.taster, rows) == 0 and right_from(method, row.taster, rows) == 0
+  claim if not tasters_in(rows).has(row.name_key) {
+    answers_from(row.name_key, rows) == 0 and right_from(method, row.name_key, rows) == 0
   }
 }
 
@@ -57,7 +57,7 @@ proof fn one_more_row(method: Method, rows: [Row], row: Row) {
 proof fn few_rows_mean_few_tasters(rounds: Int, rows: [Row], tasters: [Text]) {
   require rounds >= 0, tasters.all_distinct(taster => taster)
   require every taster in tasters { has_rounds(taster, rounds, rows) }
-  claim tasters.size * rounds <= rows.count(row => tasters.has(row.taster))
+  claim tasters.size * rounds <= rows.count(row => tasters.has(row.name_key))
 
   if tasters.last() is some(last) {
     others = tasters[..tasters.size - 1]
@@ -68,7 +68,7 @@ proof fn few_rows_mean_few_tasters(rounds: Int, rows: [Row], tasters: [Text]) {
 
 proof fn a_row_for_each_round(taster: Text, rounds: Int, rows: [Row]) {
   require rounds >= 0, has_rounds(taster, rounds, rows)
-  claim rounds <= rows.count(row => row.taster == taster and has_known_round(row, rounds))
+  claim rounds <= rows.count(row => row.name_key == taster and has_known_round(row, rounds))
 
   if rounds > 0 { a_row_for_each_round(taster, rounds - 1, rows) }
 }
@@ -82,5 +82,5 @@ proof fn trays_are_the_rows(results: Results, method: Method, rows: [Row]) {
 
 proof fn a_line_is_a_row(register: Register, taster: Text, round: Rounds) {
   claim register.lines.has((taster, round))
-    == any row in register.rows { row.taster == taster and row.round == round }
+    == any row in register.rows { row.name_key == taster and row.round == round }
 }
