@@ -3,10 +3,12 @@ import io
 import system
 import ./checklist { Mismatch }
 import ./design { Design, Risk, Rounds, max_rounds }
+import ./layout
 import ./marking { Row }
 import ./method { Method }
 import ./panel { Booths, Panel, max_tasters }
 import ./percent { Percent }
+import ./printing
 import ./report
 import ./sheet
 import ./verdict { Score }
@@ -16,7 +18,7 @@ claim before verdict.weigh(design, score) {
   score.trays.size <= if design.rounds == 1 { 20_000 } else { 100 }
 }
 
-claim before sheet.write(_, tasters, _, rounds) {
+claim before printing.write(_, tasters, _, rounds) {
   tasters <= if rounds == 1 { 20_000 } else { 100 }
 }
 
@@ -231,7 +233,7 @@ fn run_fewest_rounds(design: Design, tasters: Int?) {
 fn run_orders(method: Method, serving: Serving) {
   claim if succeeds {
     io.printed() is some(output)
-      and sheet.is_balanced_sheet(
+      and printing.is_balanced_sheet(
         method,
         serving.tasters.size * serving.rounds,
         serving.rounds,
@@ -240,14 +242,14 @@ fn run_orders(method: Method, serving: Serving) {
   }
 
   claim if succeeds and serving.seed is some(given) {
-    if sheet.write(method, serving.tasters.size, given, serving.rounds) returns text {
+    if printing.write(method, serving.tasters.size, given, serving.rounds) returns text {
       io.printed() == text
     }
   }
 
   check_size(serving.tasters.size, max_tasters(serving.rounds))
   seed = serving.seed else u64(Random.below(1_000_000_000))
-  io.with_stdout(add => add(sheet.write(method, serving.tasters.size, seed, serving.rounds)))
+  io.with_stdout(add => add(printing.write(method, serving.tasters.size, seed, serving.rounds)))
   (values, rounds) = if serving.rounds == 1 {
     ("both values", "")
   } else {
@@ -257,7 +259,7 @@ fn run_orders(method: Method, serving: Serving) {
   io.print_error("""
     Keep this sheet from the tasters. To print it again, use --seed {seed}.
     Keep {values} for score, which checks the sheet with them: --seed {seed} --tasters {serving.tasters.size}{rounds}
-    Under "answer", write {sheet.answer_form(method)}.
+    Under "answer", write {layout.answer_form(method)}.
     """)
 }
 
@@ -354,7 +356,7 @@ fn run_score(design: Design, answers: Answers) {
             and if sheet.rows_in(design.method, text, design.rounds) returns rows
                 and sheet.rows_in(
                   design.method,
-                  sheet.write(design.method, tasters, seed, design.rounds),
+                  printing.write(design.method, tasters, seed, design.rounds),
                   design.rounds,
                 ) returns printed {
                   checklist.has_printed_trays(rows, printed)

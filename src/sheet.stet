@@ -1,126 +1,19 @@
-// The serving sheet: a CSV file with a row for each tray, which says what to pour and has room
-// for the answer. Cups have random codes, so that a taster learns nothing from their labels.
+// Reads a serving sheet that has been filled in.
 import csv
-import random { Rng }
 import system { no_limit }
 import unicode
 import ./checklist { Checklist, Mismatch, has_printed_trays }
 import ./design { Rounds }
 import ./grid { Line }
+import ./layout { answer_form, columns, cup_columns }
 import ./marking { Flaw, Row, Trial }
-import ./method { Method, Order }
+import ./method { Method }
 import ./panel { max_tasters }
+import ./printing
 import ./serving
 import ./verdict { Score }
 
 part proofs/sheet
-
-const cup_codes: List<Text> = List.filled_by(900, offset => "{100 + offset}")
-
-fn cup_columns(method: Method) -> List<Text> {
-  List.filled_by(method.cup_count, at => "cup{at + 1}")
-}
-
-fn columns(method: Method, rounds: Rounds) -> List<Text> {
-  var names: List<Text> = ["taster", "order"]
-  if rounds > 1 { names.insert(1, "round") }
-  names.append(cup_columns(method))
-  names.push("answer")
-  names
-}
-
-// The order follows the taster, and the round if there are several.
-pub spec fn order_position(rounds: Rounds) -> Int {
-  if rounds == 1 { 1 } else { 2 }
-}
-
-// What a CSV reader finds in that cell of each row, from the header down.
-pub spec fn order_column(text: [u8], rounds: Rounds) -> List<List<u8>> {
-  csv.table_of(text, ',').map(row => row.get(order_position(rounds)) else [])
-}
-
-// True if the text is CSV that has a possible order for each tray, and wherever the tasting stops,
-// each possible order has been used as often as any other, or within one of that.
-pub spec fn is_balanced_sheet(method: Method, trays: Int, rounds: Rounds, text: [u8]) -> Bool {
-  column = order_column(text, rounds)
-  csv.is_table(text, ',', no_limit)
-    and column.size == trays + 1
-    and column.first() == "order"
-    and every written in column[1..] {
-      any order in method.orders() { written == order.spelling() }
-    }
-    and every stop in 0..=trays {
-      every one in method.orders() {
-        every other in method.orders() {
-          column[1..][..stop].count_of(one.spelling())
-            <= column[1..][..stop].count_of(other.spelling()) + 1
-        }
-      }
-    }
-}
-
-// The same seed always gives the same sheet. Its trays depend only on how many there are, and not
-// on how they're split into rounds.
-pub fn write(method: Method, tasters: Size, seed: u64, rounds: Rounds = 1) -> Text {
-  claim is_balanced_sheet(method, tasters * rounds, rounds, result)
-
-  var rng = random.new(seed)
-  dealt = serving.deal(method.orders(), tasters * rounds, edit rng)
-  text = write_orders(method, tasters, rounds, dealt, edit rng)
-  proof spelling_keeps_the_balance(method, rounds, dealt, text)
-  text
-}
-
-fn write_orders(
-  method: Method,
-  tasters: Size,
-  rounds: Rounds,
-  dealt: [Order],
-  edit rng: Rng,
-) -> Text {
-  claim csv.is_table(result, ',', no_limit)
-  claim order_column(result, rounds) == ["order"] + dealt.map(order => order.spelling())
-
-  // No cell comes from outside, so none has to be escaped for a spreadsheet.
-  var writer = csv.Writer.for_programs(',', line_ending: :lf)
-  header = columns(method, rounds)
-  writer.write_row(header)
-  spec var written: List<List<Text>> = [header]
-  proof csv.written_table_grows(writer.pending_text(), "", written, 0, writer)
-  for at, order in dealt {
-    invariant has_written(writer, written) and written.size == at + 1 and written[0] == header
-    invariant every k in 0..at {
-      written[k + 1].size == header.size
-        and written[k + 1][order_position(rounds)] == dealt[k].spelling()
-    }
-
-    var row = serving_row(method, at % tasters + 1, order, edit rng)
-    if rounds > 1 { row.insert(1, "{at / tasters + 1}") }
-    spec before = writer.pending_text()
-    writer.write_row(row)
-    spec written = written + [row]
-    proof csv.written_table_grows(writer.pending_text(), before, written, at + 1, writer)
-  }
-
-  proof csv.written_table_reads_back(writer.pending_text(), written, ',', false)
-  writer.take_text()
-}
-
-fn serving_row(method: Method, taster: Int, order: Order, edit rng: Rng) -> List<Text> {
-  claim result.size == method.cup_count + 3 and result[1] == order.spelling()
-
-  var cells: List<Text> = ["{taster}", order.text()]
-  cells.append(rng.sample(cup_codes, method.cup_count))
-  cells.push("")
-  cells
-}
-
-// Says what belongs in the answer column.
-pub table answer_form(method: Method) -> Str {
-  :triangle => "the code of the odd cup"
-  :tetrad   => "the codes of either pair, joined by +"
-  :duo_trio => "the code of the cup that matches the reference"
-}
 
 // One person's part in a tasting.
 pub data Taster { name: Text, answered: Size = 0, right: Size = 0 }
@@ -168,9 +61,9 @@ pub fn rows_in(method: Method, text: Str, rounds: Rounds = 1) -> List<Row> {
   table[1..].map(cells => tidy_row(method, rounds, names, cells))
 }
 
-// The rows that `write` prints, read just as those of a filled sheet are.
+// The rows that `orders` prints, read just as those of a filled sheet are.
 pub fn printed_rows(method: Method, tasters: Size, seed: u64, rounds: Rounds) -> List<Row> {
-  rows_in(method, write(method, tasters, seed, rounds), rounds) catch _ {
+  rows_in(method, printing.write(method, tasters, seed, rounds), rounds) catch _ {
     panic("a printed sheet is valid CSV")
   }
 }
@@ -500,7 +393,7 @@ fn tidy_row(method: Method, rounds: Rounds, names: [Text], cells: [Text]) -> Row
   }
 }
 
-// Reads a number only as `write` would print it, so not as 01 or +1.
+// Reads a number only as `orders` would print it, so not as 01 or +1.
 fn plain_number(text: Str) -> Int? {
   number = try text.to_int()
   if "{number}" == text { number } else { none }

@@ -1,11 +1,13 @@
 import csv
+import random { Rng }
+import ./printing { write }
 
 test "a sheet has balanced orders, and different three-digit codes for each taster's cups" (
   method: Method,
   tasters: u8,
   seed: u64,
 ) {
-  rows = csv.rows(write(method, tasters, seed), ',')
+  rows = csv.rows(write(method, tasters, seed, 1), ',')
   expect rows.size == Int(tasters) + 1
   for at, row in rows[1..] {
     expect row.size == method.cup_count + 3 and row[0] == "{at + 1}" and row.last() == ""
@@ -23,7 +25,7 @@ test "a sheet has balanced orders, and different three-digit codes for each tast
 
 test "a taster who goes by the cups' codes does no better or worse than a guess" {
   method = each(Method.all)
-  var rows = csv.rows(write(method, 3000, 1), ',')
+  var rows = csv.rows(write(method, 3000, 1, 1), ',')
   by_last_digit = each(false, true)
   for edit row in rows[1..] {
     last = row.size - 1
@@ -55,7 +57,7 @@ fn respond(order: Str, codes: [Text], response: Response) -> Text {
 }
 
 fn filled_rows(method: Method, responses: [Response], seed: u64) -> List<List<Text>> {
-  var rows = csv.rows(write(method, responses.size, seed), ',')
+  var rows = csv.rows(write(method, responses.size, seed, 1), ',')
   for at, response in responses {
     edit row = rows[at + 1]
     last = row.size - 1
@@ -450,7 +452,7 @@ test "a tetrad's answer is two different cups" {
 
 test "a sheet is only read as the test that it's for" {
   (written_for, read_as) = (each(Method.all), each(Method.all))
-  expect (mistake_in(read_as, write(written_for, 6, 1)) == "none") == (read_as == written_for)
+  expect (mistake_in(read_as, write(written_for, 6, 1, 1)) == "none") == (read_as == written_for)
 }
 
 expect mistake_in(:duo_trio, "") == "1: there's no column named taster"
@@ -512,7 +514,7 @@ test "several rounds have the trays of one large round, and go through the taste
   rounds: SeveralRounds,
   seed: u64,
 ) {
-  single = csv.rows(write(method, tasters * rounds, seed), ',')
+  single = csv.rows(write(method, tasters * rounds, seed, 1), ',')
   var expected: List<List<Text>> = [["taster", "round"] + single[0][1..]]
   for round in 1..=rounds {
     for taster in 1..=tasters {
