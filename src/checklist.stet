@@ -1,5 +1,6 @@
 // Whether a filled sheet has the trays that were printed, and no others.
 import ./marking { Row }
+import ./mistake { Mistake }
 
 // An order, and its cups' codes from left to right. A large sheet may have the same tray twice.
 type Tray = (Text, List<Text>)
@@ -21,11 +22,6 @@ pub spec fn has_only_printed_trays(rows: [Row], printed: [Row]) -> Bool {
     trays_in(rows).count_of(tray) <= trays_in(printed).count_of(tray)
   }
 }
-
-pub type Mismatch =
-  | unprinted(line: Int)
-  | once_too_often(line: Int)
-  | missing(count: Int, example: Row)  // `example` is the row that one of them was printed in.
 
 // The rows that were printed, and how many of each tray have yet to be found on the filled sheet.
 pub type Checklist {
@@ -57,8 +53,8 @@ pub fn Checklist.tick(edit self, row: Row, line: Int) {
   claim succeeds == has_only_printed_trays(old @ticked + [row], old @printed)
   claim if succeeds { @ticked == old @ticked + [row] and @printed == old @printed }
 
-  edit left = @left.get(tray_of(row)) else fail Mismatch.unprinted(line)
-  if left == 0 { fail Mismatch.once_too_often(line) }
+  edit left = @left.get(tray_of(row)) else fail Mistake.wrong_trays(:unprinted(line))
+  if left == 0 { fail Mistake.wrong_trays(:once_too_often(line)) }
   left -= 1
   @ticked = proof_only(@ticked + [row])
 }
@@ -71,7 +67,7 @@ pub fn Checklist.finish(self, is_on_sheet: fn(Row) -> Bool) {
 
   // If a tray was printed for two tasters, the one to name is the one whose row has gone.
   example = absent.min_by(row => is_on_sheet(row)) else return
-  fail Mismatch.missing(@left.values().sum(), example)
+  fail Mistake.wrong_trays(:missing(@left.values().sum(), example))
 }
 
 // The top of a sheet that has the printed trays has none too many.

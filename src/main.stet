@@ -1,11 +1,12 @@
 import cli
 import io
 import system
-import ./checklist { Mismatch }
+import ./checklist
 import ./design { Design, Risk, Rounds, max_rounds }
 import ./layout
 import ./marking { Row }
 import ./method { Method }
+import ./mistake { Mistake }
 import ./panel { Booths, Panel, max_tasters }
 import ./percent { Percent }
 import ./printing
@@ -263,51 +264,20 @@ fn run_orders(method: Method, serving: Serving) {
     """)
 }
 
-// Says whom a row was printed for.
-fn recipient(row: Row, rounds: Rounds) -> Text {
-  if rounds > 1 and row.round is some(round) {
-    "taster {row.name} in round {round}"
-  } else {
-    "taster {row.name}"
-  }
-}
-
-fn explain(mismatch: Mismatch, rounds: Rounds) -> Text {
-  problem = match mismatch {
-    :unprinted(line) => "line {line}: no tray was printed with this order and these codes"
-    :once_too_often(line) => "line {line}: this tray is on the sheet more often than it was printed"
-    :missing(1, row) =>
-      "the sheet is missing 1 tray, which was printed for {recipient(row, rounds)}"
-    :missing(count, row) =>
-      "the sheet is missing {count} trays, including the one printed for {recipient(row, rounds)}"
-  }
-
-  options = if rounds == 1 { "--seed or --tasters" } else { "--rounds, --seed or --tasters" }
-  "{problem}, or else {options} is wrong"
-}
-
 fn load_sheet(design: Design, file: cli.FileOrDash, take printed: List<Row>?) -> sheet.Results {
   bytes = io.reader_or_stdin(file.path()).read_all() catch e {
     fail Refusal { exit_code: 2, message: "{e}" }
   }
 
-  text = bytes.utf8()
-    else fail Refusal { exit_code: 1, message: "the sheet must be saved as CSV in UTF-8" }
-  results = sheet.read(design.method, text, printed, design.rounds) catch e {
-    message = match e {
-      sheet.Mistake(mistake) => "line {mistake.line}: {mistake.message}"
-      Mismatch(mismatch) => explain(mismatch, design.rounds)
-      sheet.Gap(gap) =>
-        "{gap.name} has no row for round {gap.round}, so a row is missing or a name is misspelled"
-    }
-
-    fail Refusal { exit_code: 1, message }
+  read_answers(design, bytes, printed) catch e {
+    fail Refusal { exit_code: 1, message: e.message(design.method, design.rounds) }
   }
+}
 
-  if results.trials.is_empty() {
-    fail Refusal { exit_code: 1, message: "the sheet has no answers" }
-  }
-
+fn read_answers(design: Design, bytes: [u8], take printed: List<Row>?) -> sheet.Results {
+  text = bytes.utf8() else fail Mistake.not_utf8
+  results = sheet.read(design.method, text, printed, design.rounds)
+  if results.trials.is_empty() { fail Mistake.no_answers }
   results
 }
 

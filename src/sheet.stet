@@ -2,12 +2,13 @@
 import csv
 import system { no_limit }
 import unicode
-import ./checklist { Checklist, Mismatch, has_printed_trays }
+import ./checklist { Checklist, has_printed_trays }
 import ./design { Rounds }
 import ./grid { Line }
-import ./layout { answer_form, columns, cup_columns }
-import ./marking { Flaw, Row, Trial }
+import ./layout { columns, cup_columns }
+import ./marking { Row, Trial }
 import ./method { Method }
+import ./mistake { Mistake }
 import ./panel { max_tasters }
 import ./printing
 import ./serving
@@ -45,12 +46,6 @@ pub fn Results.is_balanced(self, method: Method) -> Bool {
 
   uses.all(one => uses.all(other => one <= other + 1))
 }
-
-// What's wrong with a sheet, and where.
-pub data Mistake { line: Int, message: Text }
-
-// A round for which a taster has no row.
-pub data Gap { name: Text, round: Int }
 
 // The rows of a sheet that aren't empty, read all at once and not checked.
 pub fn rows_in(method: Method, text: Str, rounds: Rounds = 1) -> List<Row> {
@@ -168,13 +163,13 @@ pub fn read(
 
   // A sheet is scored only if it has the printed trays, and then it's never refused over them.
   claim if printed is some(original) and rows_in(method, text, rounds) returns rows {
-    if has_printed_trays(rows, original) { never (fails Mismatch) } else { fails }
+    if has_printed_trays(rows, original) { never (fails :wrong_trays(_)) } else { fails }
   }
 
   check_for_damage(text)
   separator = grid.find_separator(text, columns(method, rounds))
   lines = grid.filled_lines(text, separator) catch e {
-    fail Mistake { line: e.line, message: "{e.kind.message()}" }
+    fail Mistake.on_line(e.line, :broken_csv(e.kind))
   }
 
   check_quotes(method, rounds, lines, separator)
@@ -184,11 +179,7 @@ pub fn read(
   check_header_end(method, rounds, header, separator)
   most = max_tasters(rounds)
   if lines[1..].get(most * rounds) is some(extra) {
-    in_rows = if rounds == 1 { "" } else { ", which for {rounds} rounds is {most * rounds} rows" }
-    fail Mistake {
-      line: extra.number,
-      message: "a sheet can't have more than {most} tasters{in_rows}",
-    }
+    fail Mistake.on_line(extra.number, :too_many_rows)
   }
 
   var register = Register(method, rounds), to_find = printed.map(rows => Checklist(rows))
@@ -201,12 +192,7 @@ pub fn read(
     invariant to_find?.printed == printed
     invariant if to_find is some(trays) { trays.ticked == register.rows }
 
-    if line.cells.size != names.size {
-      fail Mistake {
-        line: line.number,
-        message: "a row has a different number of cells than the header",
-      }
-    }
+    if line.cells.size != names.size { fail Mistake.on_line(line.number, :wrong_cell_count) }
 
     row = tidy_row(method, rounds, names, line.cells)
     register.add(row, line.number)
@@ -232,10 +218,7 @@ pub fn read(
 // A crash or a bad copy can leave zero bytes in place of some rows, which would then look empty.
 fn check_for_damage(text: Str) {
   if text.cut('\u{0}') is (before, some(_)) {
-    fail Mistake {
-      line: before.count("\n") + 1,
-      message: "there's a zero byte, so the file is damaged or isn't in UTF-8",
-    }
+    fail Mistake.on_line(before.count("\n") + 1, :zero_byte)
   }
 }
 
@@ -243,10 +226,7 @@ fn check_for_damage(text: Str) {
 fn check_quotes(method: Method, rounds: Rounds, lines: [Line], separator: csv.Separator) {
   for line in lines {
     if line.cells.any(text => holds_a_row(method, rounds, text, separator)) {
-      fail Mistake {
-        line: line.number,
-        message: "a quote isn't closed on this line, so another taster's row is inside its cell",
-      }
+      fail Mistake.on_line(line.number, :row_in_quotes)
     }
   }
 }
@@ -256,10 +236,7 @@ fn check_quotes(method: Method, rounds: Rounds, lines: [Line], separator: csv.Se
 fn check_header_end(method: Method, rounds: Rounds, header: Line, separator: csv.Separator) {
   text = header.cells.join("{Char(separator)}").replace("\r", " ").replace("\n", " ")
   if holds_a_row(method, rounds, text, separator) {
-    fail Mistake {
-      line: header.number,
-      message: "a taster's row has run into the header, so save the sheet with LF or CR LF line endings",
-    }
+    fail Mistake.on_line(header.number, :row_in_header)
   }
 }
 
@@ -278,9 +255,9 @@ fn holds_a_row(method: Method, rounds: Rounds, text: Str, separator: csv.Separat
 fn check_columns(method: Method, rounds: Rounds, names: [Text], line: Int) {
   for column in columns(method, rounds) {
     match names.count(name => name == column) {
-      0 => fail Mistake { line, message: "there's no column named {column}" }
+      0 => fail Mistake.on_line(line, :missing_column(column))
       1 => {}
-      else => fail Mistake { line, message: "more than one column is named {column}" }
+      else => fail Mistake.on_line(line, :repeated_column(column))
     }
   }
 }
@@ -318,23 +295,14 @@ fn Register.add(edit self, row: Row, line: Int) {
   }
 
   if not (row.round is some(round) and 1 <= round <= @rounds) {
-    fail Mistake {
-      line,
-      message: "the round must be a number from 1 to {@rounds}, in plain digits",
-    }
+    fail Mistake.on_line(line, :unknown_round)
   }
 
   if @lines.get((row.name_key, row.round)) is some(first) {
-    limit = if @rounds == 1 { "without --rounds" } else { "in each round" }
-    fail Mistake {
-      line,
-      message: "this taster is also on line {first}, and may only taste once {limit}",
-    }
+    fail Mistake.on_line(line, :repeated_taster(first))
   }
 
-  marked = row.mark(@method) catch flaw {
-    fail Mistake { line, message: explain(flaw, @method, row) }
-  }
+  marked = row.mark(@method) catch flaw { fail Mistake.on_line(line, :unclear_row(flaw, row)) }
 
   proof one_more_row(@method, @rows, row)
   edit taster = @results.tasters.get_or_insert(row.name_key, Taster { name: row.name })
@@ -364,7 +332,7 @@ fn Register.check_for_gaps(self) {
       invariant has_rounds(key, round - 1, @rows)
 
       proof a_line_is_a_row(self, key, round)
-      if not @lines.has((key, round)) { fail Gap { name: taster.name, round } }
+      if not @lines.has((key, round)) { fail Mistake.missing_round(taster.name, round) }
     }
   }
 
@@ -420,14 +388,4 @@ fn taster_key(name: Str) -> Text {
 
 fn cell(names: [Text], cells: [Text], column: Str) -> Text {
   grid.as_seen(cells[names.find(column) else panic("the header has been checked")])
-}
-
-fn explain(flaw: Flaw, method: Method, row: Row) -> Text {
-  match flaw {
-    :blank_taster => "the taster is blank"
-    :unknown_order =>
-      "the order must be one of {method.orders().map(order => order.text()).join(" ")}"
-    :unclear_codes => "each cup needs a code of its own"
-    :unclear_answer => "the answer must be {answer_form(method)}, from {row.codes.join(" ")}"
-  }
 }

@@ -171,8 +171,8 @@ test "added columns, empty rows and the separator make no difference to what's r
   expect read(method, saved(rows, each(',', ';', '\t', '|'))) == read(method, saved(plain, ','))
 }
 
-fn mistake_in(method: Method, text: Str) -> Text {
-  _ = read(method, text) catch Mistake(e) { return "{e.line}: {e.message}" }
+fn mistake_in(method: Method, text: Str, rounds: Rounds = 1) -> Text {
+  _ = read(method, text, none, rounds) catch e { return e.message(method, rounds) }
   "none"
 }
 
@@ -192,7 +192,7 @@ test "a row that can't be trusted is refused, with its line" {
     ),
   )
   text = "taster,order,cup1,cup2,cup3,answer\nAmina,ABA,404,505,606,505\n{row}\n"
-  expect mistake_in(:triangle, text) == "3: {message}"
+  expect mistake_in(:triangle, text) == "line 3: {message}"
 }
 
 test "ditto marks in the notes don't make tasters vanish" {
@@ -204,10 +204,10 @@ test "ditto marks in the notes don't make tasters vanish" {
     4,B:BA,101,202,101,"
     """
   expect mistake_in(:duo_trio, text)
-    == "3: a quote isn't closed on this line, so another taster's row is inside its cell"
+    == "line 3: a quote isn't closed on this line, so another taster's row is inside its cell"
 }
 
-expect mistake_in(:duo_trio, sheet_for("\"", "\"")).starts_with("2: a quote isn't closed")
+expect mistake_in(:duo_trio, sheet_for("\"", "\"")).starts_with("line 2: a quote isn't closed")
 
 test "wherever quotes are typed, a sheet is either refused or has all of its answers counted" (
   method: Method,
@@ -280,7 +280,7 @@ test "line endings that CSV doesn't know can't join all of the rows in groups" (
   (odd, group_size) = (each("\u{b}", "\u{c}", "\u{85}", "\u{2028}", "\u{2029}"), each(2, 3, 6))
   text = lines.chunks(group_size).map(group => group.join(odd)).join("\n")
   expect mistake_in(method, text)
-    == "1: a taster's row has run into the header, so save the sheet with LF or CR LF line endings"
+    == "line 1: a taster's row has run into the header, so save the sheet with LF or CR LF line endings"
 }
 
 test "a heading may have several lines" {
@@ -322,15 +322,15 @@ test "a taster can't count twice through a difference that nobody can see" {
     ("Safia", "Sa\u{fb01}a"),
   )
   expect mistake_in(:duo_trio, sheet_for(first, second))
-    == "3: this taster is also on line 2, and may only taste once without --rounds"
+    == "line 3: this taster is also on line 2, and may only taste once without --rounds"
 }
 
-expect mistake_in(:duo_trio, sheet_for("Amina", "\u{200f}")) == "3: the taster is blank"
-expect mistake_in(:duo_trio, sheet_for("Amina", "\u{640}")) == "3: the taster is blank"
+expect mistake_in(:duo_trio, sheet_for("Amina", "\u{200f}")) == "line 3: the taster is blank"
+expect mistake_in(:duo_trio, sheet_for("Amina", "\u{640}")) == "line 3: the taster is blank"
 
 test "two cups' codes can't differ only in what nobody can see" {
   expect mistake_in(:duo_trio, "{plain_header}\n1,A:AB,101,101\u{200f},101")
-    == "2: each cup needs a code of its own"
+    == "line 2: each cup needs a code of its own"
 }
 
 test "a direction mark doesn't spoil a heading, an order, an answer or an empty row" {
@@ -342,7 +342,7 @@ test "a direction mark doesn't spoil a heading, an order, an answer or an empty 
 type Outcome = scored(Results) | refused(Mistake)
 
 fn outcome(method: Method, rows: [List<Text>]) -> Outcome {
-  :scored(read(method, saved(rows, ',')) catch Mistake(e) { return :refused(e) })
+  :scored(read(method, saved(rows, ',')) catch e { return :refused(e) })
 }
 
 test "an invisible character in any cell changes neither a score nor a refusal" (
@@ -422,12 +422,12 @@ test "two names are one taster's exactly when they differ only in the listed loo
     one_round = sheet_for(first, second)
     two_rounds = sheet_of_rounds(["{first},1", "{second},2"])
     if other_parts == parts {
-      expect mistake_in(:duo_trio, one_round).starts_with("3: this taster is also on line 2")
+      expect mistake_in(:duo_trio, one_round).starts_with("line 3: this taster is also on line 2")
       expect read(:duo_trio, two_rounds, rounds: 2).tasters.values()
         == [Taster { name: unicode.nfc(first), answered: 2, right: 2 }]
     } else {
       expect read(:duo_trio, one_round).score() == Score.full(2, 2)
-      expect read(:duo_trio, two_rounds, rounds: 2) fails Gap { round: 2, .. }
+      expect read(:duo_trio, two_rounds, rounds: 2) fails :missing_round(_, 2)
     }
   }
 }
@@ -447,7 +447,8 @@ test "tasters whose names look different both count" {
 test "a tetrad's answer is two different cups" {
   answer = each("101", "101+101", "101+", "101+202+303")
   text = "taster,order,cup1,cup2,cup3,cup4,answer\n1,AABB,101,202,303,404,{answer}"
-  expect mistake_in(:tetrad, text).starts_with("2: the answer must be the codes of either pair")
+  expect mistake_in(:tetrad, text)
+    .starts_with("line 2: the answer must be the codes of either pair")
 }
 
 test "a sheet is only read as the test that it's for" {
@@ -455,8 +456,8 @@ test "a sheet is only read as the test that it's for" {
   expect (mistake_in(read_as, write(written_for, 6, 1, 1)) == "none") == (read_as == written_for)
 }
 
-expect mistake_in(:duo_trio, "") == "1: there's no column named taster"
-expect mistake_in(:duo_trio, "taster,order,cup1,cup2,answer\n1,A:AB,101").starts_with("2: ")
+expect mistake_in(:duo_trio, "") == "line 1: there's no column named taster"
+expect mistake_in(:duo_trio, "taster,order,cup1,cup2,answer\n1,A:AB,101").starts_with("line 2: ")
 
 test "a column that's missing or repeated is named, whatever the separator" {
   all = columns(:tetrad, 1)
@@ -465,17 +466,18 @@ test "a column that's missing or repeated is named, whatever the separator" {
     (all.filter(name => name != column), "there's no column named {column}"),
     (all + [" {column.upper_ascii()}"], "more than one column is named {column}"),
   )
-  expect mistake_in(:tetrad, saved([["", ""], header], each(',', ';', '\t', '|'))) == "2: {message}"
+  expect mistake_in(:tetrad, saved([["", ""], header], each(',', ';', '\t', '|')))
+    == "line 2: {message}"
 }
 
 test "a row with a cell too many is refused, since its answer may be in either" {
   expect mistake_in(:duo_trio, "{plain_header}\n{plain_row},202")
-    == "2: a row has a different number of cells than the header"
+    == "line 2: a row has a different number of cells than the header"
 }
 
 test "the rows above some broken CSV aren't scored without the rest" {
   row = each("2,B:AB,303,404,\"404", "2,B:AB,303,404,4\"04", "2,B:AB,303,404,404\r3")
-  expect mistake_in(:duo_trio, "{plain_header}\n{plain_row}\n{row}").starts_with("3: ")
+  expect mistake_in(:duo_trio, "{plain_header}\n{plain_row}\n{row}").starts_with("line 3: ")
 }
 
 test "a sheet with any stretch wiped to zero bytes is refused, by the line where that starts" {
@@ -483,7 +485,7 @@ test "a sheet with any stretch wiped to zero bytes is refused, by the line where
   start = each(0..text.size)
   end = min(start + each(1, 19, text.size), text.size)
   wiped = "{text[..start]}{"\u{0}".repeat(end - start)}{text[end..]}"
-  expect mistake_in(:duo_trio, wiped).starts_with("{text[..start].count("\n") + 1}: ")
+  expect mistake_in(:duo_trio, wiped).starts_with("line {text[..start].count("\n") + 1}: ")
 }
 
 test "a damaged sheet is read or refused, and never gains a taster" (position: u16, byte: u8?) {
@@ -498,11 +500,12 @@ test "a tray that was printed twice has to be there twice" {
   twice = "{plain_header}\n{plain_row}\n2,A:AB,101,202,\n"
   printed = rows_in(:duo_trio, twice)
   expect read(:duo_trio, twice, printed).score() == Score.full(1, 1)
-  expect read(:duo_trio, "{twice}3,A:AB,101,202,", printed) fails :once_too_often(4)
+  expect read(:duo_trio, "{twice}3,A:AB,101,202,", printed) fails :wrong_trays(:once_too_often(4))
 
   (kept, gone) = each(("1", "2"), ("2", "1"), ("Amina", "1"))
-  expect read(:duo_trio, "{plain_header}\n{kept},A:AB,101,202,", printed) fails :missing(1, row)
-    and row.name_key == gone
+  expect read(:duo_trio, "{plain_header}\n{kept},A:AB,101,202,", printed) fails :wrong_trays(
+    :missing(1, row)
+  ) and row.name_key == gone
 }
 
 type SmallPanel = Int where 1 <= it <= 9
@@ -561,36 +564,29 @@ fn sheet_of_rounds(entries: [Str]) -> Text {
 
 test "a round has to be one of the tasting's, in plain digits" {
   round = each("", "0", "3", "-1", "02", "+2", "2.0", "٢", "two", "99999999999999999999")
-  expect read(:duo_trio, sheet_of_rounds(["Amina,1", "Amina,{round}"]), rounds: 2) fails Mistake {
-    line: 3,
-    message: "the round must be a number from 1 to 2, in plain digits",
-  }
+  expect mistake_in(:duo_trio, sheet_of_rounds(["Amina,1", "Amina,{round}"]), rounds: 2)
+    == "line 3: the round must be a number from 1 to 2, in plain digits"
 }
 
 test "a round and a name are read as they look" {
   text = sheet_of_rounds([" Amina\u{a0} B\u{200f}, 2\u{200e}", "amina b,1"])
   expect read(:duo_trio, text, rounds: 2).tasters.values()
     == [Taster { name: "Amina B", answered: 2, right: 2 }]
-  expect read(:duo_trio, "{text}AMINA B,2,A:AB,101,202,", rounds: 2) fails Mistake { line: 4, .. }
+  expect read(:duo_trio, "{text}AMINA B,2,A:AB,101,202,", rounds: 2) fails :on_line(4, _)
 }
 
 test "the gap that's named is the lowest round of the first taster who has one" {
   text =
     sheet_of_rounds(["Amina,3", "Salma,4", "Driss,2", "SALMA,1", "Amina,1", "Amina,2", "Amina,4"])
-  expect read(:duo_trio, text, rounds: 4) fails Gap { name: "Salma", round: 2 }
+  expect read(:duo_trio, text, rounds: 4) fails :missing_round("Salma", 2)
 }
 
 test "several rounds need one round column, and one round ignores any" {
-  expect read(:duo_trio, "{plain_header}\n{plain_row}", rounds: 2) fails Mistake {
-    line: 1,
-    message: "there's no column named round",
-  }
+  expect mistake_in(:duo_trio, "{plain_header}\n{plain_row}", rounds: 2)
+    == "line 1: there's no column named round"
 
   text = "{plain_header},round,Round\n{plain_row},7,late"
-  expect read(:duo_trio, text, rounds: 2) fails Mistake {
-    line: 1,
-    message: "more than one column is named round",
-  }
+  expect mistake_in(:duo_trio, text, rounds: 2) == "line 1: more than one column is named round"
 
   expect read(:duo_trio, text).score() == Score.full(1, 1)
 }
@@ -599,24 +595,13 @@ test "a sheet of several rounds may have 100 tasters, and no more" {
   entries = List.filled_by(202, at => "{at / 2},{at % 2 + 1}")
   text = sheet_of_rounds(entries[..200].map(entry => entry[..]))
   expect read(:duo_trio, text, rounds: 2).score() == Score.full(100, 200, 2)
-  expect read(:duo_trio, text.replace("\n7,2", "\nseven,2"), rounds: 2) fails Gap {
-    name: "7",
-    round: 2,
-  }
+  expect read(:duo_trio, text.replace("\n7,2", "\nseven,2"), rounds: 2) fails :missing_round("7", 2)
 
-  expect read(
-    :duo_trio,
-    sheet_of_rounds(entries.map(entry => entry[..])),
-    rounds: 2,
-  ) fails Mistake {
-    line: 202,
-    message: "a sheet can't have more than 100 tasters, which for 2 rounds is 200 rows",
-  }
+  expect mistake_in(:duo_trio, sheet_of_rounds(entries.map(entry => entry[..])), rounds: 2)
+    == "line 202: a sheet can't have more than 100 tasters, which for 2 rounds is 200 rows"
 }
 
 test "ditto marks for names don't hide a round" {
-  expect read(:duo_trio, sheet_of_rounds(["\",1", "\",2"]), rounds: 2) fails Mistake {
-    line: 2,
-    message,
-  } and message.starts_with("a quote isn't closed")
+  expect mistake_in(:duo_trio, sheet_of_rounds(["\",1", "\",2"]), rounds: 2)
+    .starts_with("line 2: a quote isn't closed")
 }
