@@ -24,21 +24,6 @@ pub fn as_seen(cell: Str) -> Text {
   unicode.nfc(unicode.words(visible).join(" "))
 }
 
-// Any of these can end a line inside a quoted cell, where CSV leaves them as they are.
-pub fn is_line_break(char: Char) -> Bool {
-  char is '\n' | '\r' | '\u{b}' | '\u{c}' | '\u{85}' | '\u{2028}' | '\u{2029}'
-}
-
-// The same cell, with LF for each of its line endings.
-pub fn with_plain_line_endings(cell: Str) -> Text {
-  var plain = ""
-  for char in cell.replace("\r\n", "\n").chars {
-    plain.push_char(if is_line_break(char) { '\n' } else { char })
-  }
-
-  plain
-}
-
 pub fn column_names(header: [Text]) -> List<Text> {
   header.map(name => unicode.name_key(as_seen(name)))
 }

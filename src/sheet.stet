@@ -3,6 +3,7 @@ import csv
 import system { no_limit }
 import unicode
 import ./checklist { Checklist, has_printed_trays }
+import ./damage
 import ./design { Rounds }
 import ./grid { Line }
 import ./layout { columns, cup_columns }
@@ -12,6 +13,7 @@ import ./mistake { Mistake }
 import ./panel { max_tasters }
 import ./printing
 import ./serving
+import ./spelling
 import ./verdict { Score }
 
 part proofs/sheet
@@ -166,17 +168,17 @@ pub fn read(
     if has_printed_trays(rows, original) { never (fails :wrong_trays(_)) } else { fails }
   }
 
-  check_for_damage(text)
+  damage.check_zero_bytes(text)
   separator = grid.find_separator(text, columns(method, rounds))
   lines = grid.filled_lines(text, separator) catch e {
     fail Mistake.on_line(e.line, :broken_csv(e.kind))
   }
 
-  check_quotes(method, rounds, lines, separator)
+  damage.check_quotes(method, rounds, lines, separator)
   header = lines.first() else Line { number: 1, cells: [] }
   names = grid.column_names(header.cells)
   check_columns(method, rounds, names, header.number)
-  check_header_end(method, rounds, header, separator)
+  damage.check_header_end(method, rounds, header, separator)
   most = max_tasters(rounds)
   if lines[1..].get(most * rounds) is some(extra) {
     fail Mistake.on_line(extra.number, :too_many_rows)
@@ -213,42 +215,6 @@ pub fn read(
 
   prove if rows_in(method, text, rounds) returns rows { rows == register.rows }
   register.results
-}
-
-// A crash or a bad copy can leave zero bytes in place of some rows, which would then look empty.
-fn check_for_damage(text: Str) {
-  if text.cut('\u{0}') is (before, some(_)) {
-    fail Mistake.on_line(before.count("\n") + 1, :zero_byte)
-  }
-}
-
-// To CSV, two stray quotes, such as ditto marks, make one cell of all the rows between them.
-fn check_quotes(method: Method, rounds: Rounds, lines: [Line], separator: csv.Separator) {
-  for line in lines {
-    if line.cells.any(text => holds_a_row(method, rounds, text, separator)) {
-      fail Mistake.on_line(line.number, :row_in_quotes)
-    }
-  }
-}
-
-// Outside quotes, CSV reads past any line break but LF and CR. That leaves a row with too many
-// cells, which is only missed if the header has been joined to a row as well.
-fn check_header_end(method: Method, rounds: Rounds, header: Line, separator: csv.Separator) {
-  text = header.cells.join("{Char(separator)}").replace("\r", " ").replace("\n", " ")
-  if holds_a_row(method, rounds, text, separator) {
-    fail Mistake.on_line(header.number, :row_in_header)
-  }
-}
-
-// A note may have several lines too, but not a whole row's cells with a serving order among them.
-fn holds_a_row(method: Method, rounds: Rounds, text: Str, separator: csv.Separator) -> Bool {
-  if not text.chars.any(char => grid.is_line_break(char)) { return false }
-
-  pieces = grid.with_plain_line_endings(text)
-    .lines()
-    .flat_map(line => line.split(separator).map(piece => grid.as_seen(piece).upper_ascii()))
-  pieces.size >= columns(method, rounds).size
-    and method.orders().any(order => pieces.has(order.text()))
 }
 
 // Each column that's read has to be there just once. The others may have any names.
@@ -348,7 +314,7 @@ fn tidy_row(method: Method, rounds: Rounds, names: [Text], cells: [Text]) -> Row
   answer = cell(names, cells, "answer")
   name = cell(names, cells, "taster")
   Row {
-    name_key: taster_key(name),
+    name_key: spelling.name_key(name),
     name,
     round: if rounds == 1 { 1 } else { plain_number(cell(names, cells, "round")) },
     order: cell(names, cells, "order").upper_ascii(),
@@ -365,25 +331,6 @@ fn tidy_row(method: Method, rounds: Rounds, names: [Text], cells: [Text]) -> Row
 fn plain_number(text: Str) -> Int? {
   number = try text.to_int()
   if "{number}" == text { number } else { none }
-}
-
-// Two names are one taster's if they differ only in case, in a few look-alikes or in the forms of
-// their letters, such as the ligatures and joined Arabic letters that get pasted from a PDF.
-fn taster_key(name: Str) -> Text {
-  // NFKC comes first, since a joined form may stand for a look-alike.
-  var plain = ""
-  for char in unicode.nfkc(name).chars {
-    match char {
-      '\u{2018}' | '\u{2019}' | '\u{2bc}' => plain.push('\'')
-      '\u{2010}' | '\u{2011}' | '\u{2013}' => plain.push('-')
-      '\u{6cc}' => plain.push_char('\u{64a}')  // Persian yeh is Arabic yeh.
-      '\u{6a9}' => plain.push_char('\u{643}')  // Keheh is kaf.
-      '\u{640}' => {}                          // The tatweel only stretches a word.
-      else => plain.push_char(char)
-    }
-  }
-
-  unicode.name_key(grid.as_seen(plain))
 }
 
 fn cell(names: [Text], cells: [Text], column: Str) -> Text {

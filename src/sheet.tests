@@ -376,8 +376,8 @@ test "a taster is the same however Unicode spells their name" (letters: List<u16
     name.push_char(Char.of(0xfb00 + u32(letter) % 0x400) else panic("it's a character"))
   }
 
-  for spelling in [unicode.nfc(name), unicode.nfd(name), unicode.nfkc(name), unicode.nfkd(name)] {
-    expect taster_key(spelling) == taster_key(name)
+  for form in [unicode.nfc(name), unicode.nfd(name), unicode.nfkc(name), unicode.nfkd(name)] {
+    expect spelling.name_key(form) == spelling.name_key(name)
   }
 }
 
