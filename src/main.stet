@@ -2,6 +2,7 @@ import cli
 import io
 import system
 import ./checklist
+import ./counting
 import ./design { Design, Risk, Rounds, max_rounds }
 import ./layout
 import ./marking { Row }
@@ -11,6 +12,7 @@ import ./panel { Booths, Panel, max_tasters }
 import ./percent { Percent }
 import ./printing
 import ./report
+import ./results { Results }
 import ./sheet
 import ./verdict { Score }
 
@@ -264,7 +266,7 @@ fn run_orders(method: Method, serving: Serving) {
     """)
 }
 
-fn load_sheet(design: Design, file: cli.FileOrDash, take printed: List<Row>?) -> sheet.Results {
+fn load_sheet(design: Design, file: cli.FileOrDash, take printed: List<Row>?) -> Results {
   bytes = io.reader_or_stdin(file.path()).read_all() catch e {
     fail Refusal { exit_code: 2, message: "{e}" }
   }
@@ -274,7 +276,7 @@ fn load_sheet(design: Design, file: cli.FileOrDash, take printed: List<Row>?) ->
   }
 }
 
-fn read_answers(design: Design, bytes: [u8], take printed: List<Row>?) -> sheet.Results {
+fn read_answers(design: Design, bytes: [u8], take printed: List<Row>?) -> Results {
   text = bytes.utf8() else fail Mistake.not_utf8
   results = sheet.read(design.method, text, printed, design.rounds)
   if results.trials.is_empty() { fail Mistake.no_answers }
@@ -306,9 +308,9 @@ fn run_score(design: Design, answers: Answers) {
       any io.Reader.read_all(_, _) returned bytes {
         bytes.utf8() is some(text)
           and if sheet.rows_in(design.method, text, design.rounds) returns rows {
-            sheet.can_be_trusted(design.method, design.rounds, rows)
-              and sheet.is_complete(design.rounds, rows)
-              and sheet.has_trays_of(score.trays, rows)
+            counting.can_be_trusted(design.method, design.rounds, rows)
+              and counting.is_complete(design.rounds, rows)
+              and counting.has_trays_of(score.trays, rows)
               and score.trays.sum() == rows.count(row => row.is_answered())
               and score.right == rows.count(row => row.is_right(design.method))
           }

@@ -3,7 +3,7 @@ import ./design { Design }
 import ./method { Method }
 import ./panel { Booths, Panel, max_tasters }
 import ./percent { Chance, Percent }
-import ./sheet { Results }
+import ./results { Results }
 import ./verdict { Evidence, Findings, Score }
 
 const larger_sizes_shown = 10

@@ -3,51 +3,19 @@ import csv
 import system { no_limit }
 import unicode
 import ./checklist { Checklist, has_printed_trays }
+import ./counting { can_be_trusted, has_trays_of, is_complete }
 import ./damage
 import ./design { Rounds }
 import ./grid { Line }
 import ./layout { columns, cup_columns }
-import ./marking { Row, Trial }
+import ./marking { Row }
 import ./method { Method }
 import ./mistake { Mistake }
 import ./panel { max_tasters }
 import ./printing
-import ./serving
+import ./register { Register, few_rows_mean_few_tasters, trays_are_the_rows }
+import ./results { Results }
 import ./spelling
-import ./verdict { Score }
-
-part proofs/sheet
-
-// One person's part in a tasting.
-pub data Taster { name: Text, answered: Size = 0, right: Size = 0 }
-
-// `tasters` is in the order of their first rows, and its keys are the rows' `name_key`.
-pub data Results { trials: List<Trial>, unanswered: Size, tasters: Map<Text, Taster> }
-
-// How many trays each taster answered, for those who answered any.
-pub fn Results.trays(self) -> List<Size> {
-  claim result == without_zeros(@tasters.values().map(taster => taster.answered))
-  claim result.sum() == @tasters.values().sum(taster => taster.answered)
-
-  @tasters.values().map(taster => taster.answered).filter(count => count > 0)
-}
-
-pub fn Results.score(self) -> Score {
-  Score { trays: @trays(), right: @trials.count(trial => trial.is_right) }
-}
-
-// False if dropouts or a sheet made by hand left some orders with more answers than others.
-pub fn Results.is_balanced(self, method: Method) -> Bool {
-  claim result == serving.is_balanced(method.orders(), @trials.map(trial => trial.order))
-
-  orders = method.orders()
-  uses = orders.map(order => @trials.count(trial => trial.order == order))
-  prove every at, order in orders {
-    uses[at] == @trials.map(trial => trial.order).count_of(order)
-  }
-
-  uses.all(one => uses.all(other => one <= other + 1))
-}
 
 // The rows of a sheet that aren't empty, read all at once and not checked.
 pub fn rows_in(method: Method, text: Str, rounds: Rounds = 1) -> List<Row> {
@@ -63,74 +31,6 @@ pub fn printed_rows(method: Method, tasters: Size, seed: u64, rounds: Rounds) ->
   rows_in(method, printing.write(method, tasters, seed, rounds), rounds) catch _ {
     panic("a printed sheet is valid CSV")
   }
-}
-
-// True if the row is for one of the tasting's rounds.
-spec fn has_known_round(row: Row, rounds: Int) -> Bool {
-  row.round is some(round) and 1 <= round <= rounds
-}
-
-// True if every row is clear, and no two are for the same taster and round.
-pub spec fn can_be_trusted(method: Method, rounds: Int, rows: [Row]) -> Bool {
-  every row in rows { row.is_clear(method) and has_known_round(row, rounds) }
-    and every later in 0..rows.size {
-      every earlier in 0..later {
-        rows[earlier].name_key != rows[later].name_key or rows[earlier].round != rows[later].round
-      }
-    }
-}
-
-spec fn has_rounds(taster: Text, rounds: Int, rows: [Row]) -> Bool {
-  every round in 1..=rounds {
-    any row in rows { row.name_key == taster and row.round == round }
-  }
-}
-
-// True if everyone on the sheet has a row for every round.
-pub spec fn is_complete(rounds: Int, rows: [Row]) -> Bool {
-  every row in rows { has_rounds(row.name_key, rounds, rows) }
-}
-
-// Everyone on the sheet, once each, in the order of their first rows.
-spec fn tasters_in(rows: [Row]) -> [Text] {
-  claim every taster: Text {
-    result.has(taster) == any row in rows { row.name_key == taster }
-  }
-
-  last = rows.last() else return []
-  earlier = tasters_in(rows[..rows.size - 1])
-  if earlier.has(last.name_key) { earlier } else { earlier + [last.name_key] }
-}
-
-spec fn answers_from(taster: Text, rows: [Row]) -> Int {
-  rows.count(row => row.name_key == taster and row.is_answered())
-}
-
-spec fn right_from(method: Method, taster: Text, rows: [Row]) -> Int {
-  rows.count(row => row.name_key == taster and row.is_right(method))
-}
-
-spec fn without_zeros(counts: [Int]) -> [Int] { counts.filter(count => count != 0) }
-
-// True if `trays` has how many rows each taster answered, for those who answered any.
-pub spec fn has_trays_of(trays: [Size], rows: [Row]) -> Bool {
-  trays == without_zeros(tasters_in(rows).map(taster => answers_from(taster, rows)))
-}
-
-// True if each row is counted once: as right, as wrong or as unanswered, and for its own taster.
-pub spec fn Results.counts(self, method: Method, rows: [Row]) -> Bool {
-  @trials.map(trial => trial.order.spelling())
-      == rows.filter(row => row.is_answered()).map(row => copy row.order.bytes)
-    and @trials.size == rows.count(row => row.is_answered())
-    and @trials.count(trial => trial.is_right) == rows.count(row => row.is_right(method))
-    and @unanswered == rows.size - @trials.size
-    and @tasters.keys() == tasters_in(rows)
-    and @tasters.values().sum(taster => taster.answered) == @trials.size
-    and every key, taster in @tasters { taster.counts(method, key, rows) }
-}
-
-spec fn Taster.counts(self, method: Method, key: Text, rows: [Row]) -> Bool {
-  @answered == answers_from(key, rows) and @right == right_from(method, key, rows)
 }
 
 // Reads a sheet that has been filled in. One mistake refuses all of it, since skipping a row or
@@ -205,9 +105,7 @@ pub fn read(
     }
   }
 
-  if to_find is some(trays) {
-    trays.finish(row => register.lines.has((row.name_key, row.round)))
-  }
+  if to_find is some(trays) { trays.finish(row => register.has_row_like(row)) }
 
   register.check_for_gaps()
   proof trays_are_the_rows(register.results, method, register.rows)
@@ -225,87 +123,6 @@ fn check_columns(method: Method, rounds: Rounds, names: [Text], line: Int) {
       1 => {}
       else => fail Mistake.on_line(line, :repeated_column(column))
     }
-  }
-}
-
-// The rows that have been counted so far.
-type Register {
-  method: Method,
-  rounds: Rounds,
-  results: Results,
-  lines: Map<(Text, Int?), Int>,  // The line for each taster and round.
-  rows: ProofOnly<List<Row>>,
-}
-  claim can_be_trusted(@method, @rounds, @rows)
-  claim @results.counts(@method, @rows)
-  claim @lines.keys() == @rows.map(row => (row.name_key, row.round))
-
-fn Register.new(method: Method, rounds: Rounds) -> Register {
-  Register {
-    method,
-    rounds,
-    results: Results { trials: [], unanswered: 0, tasters: Map() },
-    lines: Map(),
-    rows: proof_only([]),
-  }
-}
-
-fn Register.add(edit self, row: Row, line: Int) {
-  spec is_new = every earlier in (old @rows) {
-    earlier.name_key != row.name_key or earlier.round != row.round
-  }
-
-  claim succeeds == (row.is_clear(@method) and has_known_round(row, @rounds) and is_new)
-  claim if succeeds {
-    @rows == old @rows + [row] and @method == old @method and @rounds == old @rounds
-  }
-
-  if not (row.round is some(round) and 1 <= round <= @rounds) {
-    fail Mistake.on_line(line, :unknown_round)
-  }
-
-  if @lines.get((row.name_key, row.round)) is some(first) {
-    fail Mistake.on_line(line, :repeated_taster(first))
-  }
-
-  marked = row.mark(@method) catch flaw { fail Mistake.on_line(line, :unclear_row(flaw, row)) }
-
-  proof one_more_row(@method, @rows, row)
-  edit taster = @results.tasters.get_or_insert(row.name_key, Taster { name: row.name })
-  match take marked {
-    some(trial) => {
-      taster.answered += 1
-      taster.right += Int(trial.is_right)
-      @results.trials.push(trial)
-    }
-    none => @results.unanswered += 1
-  }
-
-  @lines[(row.name_key, row.round)] = line
-  @rows = proof_only(@rows + [row])
-}
-
-// Without this check, a misspelled name would count as another person.
-fn Register.check_for_gaps(self) {
-  claim succeeds == is_complete(@rounds, @rows)
-
-  for key, taster in @results.tasters {
-    invariant every done, _ in @results.tasters {
-      _rest.has(done) or has_rounds(done, @rounds, @rows)
-    }
-
-    for round in 1..@rounds + 1 {
-      invariant has_rounds(key, round - 1, @rows)
-
-      proof a_line_is_a_row(self, key, round)
-      if not @lines.has((key, round)) { fail Mistake.missing_round(taster.name, round) }
-    }
-  }
-
-  prove every key, _ in @results.tasters { has_rounds(key, @rounds, @rows) }
-  prove every row in @rows { @results.tasters.has(row.name_key) } by {
-    prove tasters_in(@rows).has(row.name_key)
-    prove @results.tasters.keys().has(row.name_key)
   }
 }
 

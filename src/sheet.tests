@@ -1,6 +1,8 @@
 import csv
 import random { Rng }
 import ./printing { write }
+import ./results { Taster }
+import ./verdict { Score }
 
 test "a sheet has balanced orders, and different three-digit codes for each taster's cups" (
   method: Method,
