@@ -1,6 +1,7 @@
 // Counts a sheet's rows one at a time, and sees that each taster has just one for each round.
 import ./counting {
-  answers_from, can_be_trusted, has_known_round, has_rounds, is_complete, right_from, tasters_in,
+  answers_from, can_be_trusted, has_known_round, has_rounds, has_trays_of, is_complete, right_from,
+  tasters_in,
 }
 import ./design { Rounds }
 import ./marking { Row }
@@ -14,7 +15,7 @@ part proofs/register
 pub type Register {
   pub readonly method: Method,
   pub readonly rounds: Rounds,
-  pub readonly results: Results,
+  results: Results,
   lines: Map<(Text, Int?), Int>,  // The line for each taster and round.
   pub readonly rows: ProofOnly<List<Row>>,
 }
@@ -70,8 +71,23 @@ pub fn Register.add(edit self, row: Row, line: Int) {
 // True if a row has been counted for the same taster and round as this one.
 pub fn Register.has_row_like(self, row: Row) -> Bool { @lines.has((row.name_key, row.round)) }
 
+// Returns the results, if nobody lacks a round.
+pub fn Register.finish(take self) -> Results {
+  claim if is_complete(@rounds, @rows) { succeeds } else { fails :missing_round(_, _) }
+  claim if succeeds {
+    result.counts(@method, @rows)
+      and has_trays_of(result.trays(), @rows)
+      and result.tasters.size * @rounds <= @rows.size
+  }
+
+  @check_for_gaps()
+  proof trays_are_the_rows(@results, @method, @rows)
+  proof few_rows_mean_few_tasters(@rounds, @rows, @results.tasters.keys())
+  @results
+}
+
 // Without this check, a misspelled name would count as another person.
-pub fn Register.check_for_gaps(self) {
+fn Register.check_for_gaps(self) {
   claim succeeds == is_complete(@rounds, @rows)
 
   for key, taster in @results.tasters {

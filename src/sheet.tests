@@ -36,8 +36,13 @@ test "a taster who goes by the cups' codes does no better or worse than a guess"
   }
 
   // This allows about four standard deviations.
-  right = read(method, saved(rows, ',')).score().right
+  right = read_unchecked(method, saved(rows, ',')).score().right
   expect (right - 3000 / method.guess().whole).abs() <= 100
+}
+
+// Reads a sheet without checking it against a printed one.
+fn read_unchecked(method: Method, text: Str, rounds: Rounds = 1) -> Results {
+  read(method, text, none, rounds)
 }
 
 type Response = right | wrong | absent
@@ -77,9 +82,9 @@ test "a filled sheet scores as it was answered" (
   text = filled_rows(method, responses, seed).map(row => row.join(",")).join("\n")
 
   // The claim on `read` would say nothing about a sheet that `rows_in` couldn't read.
-  expect rows_in(method, text).size == responses.size
+  expect rows_in(method, text, 1).size == responses.size
 
-  results = read(method, text)
+  results = read_unchecked(method, text)
   answered = responses.filter(response => response != :absent)
   expect results.trials.map(trial => trial.is_right) == answered.map(response => response == :right)
   expect results.unanswered == responses.size - answered.size
@@ -90,10 +95,10 @@ test "a sheet may have been through a spreadsheet" {
     + "404 + 303;Amina;aabb;101;202;303;404;\"bitter; green\"\r\n"
     + ";;;;;;;\r\n"
     + "101+202;يوسف;ABAB;101;202;303;404;\r\n"
-  expect read(:tetrad, text).score() == Score.full(2, 1)
+  expect read_unchecked(:tetrad, text).score() == Score.full(2, 1)
 
   codes: List<Text> = ["101", "202", "303", "404"]
-  expect rows_in(:tetrad, text) == [
+  expect rows_in(:tetrad, text, 1) == [
     Row { name: "Amina", name_key: "amina", round: 1, order: "AABB", codes, picks: ["404", "303"] },
     Row { name: "يوسف", name_key: "يوسف", round: 1, order: "ABAB", codes, picks: ["101", "202"] },
   ]
@@ -113,7 +118,8 @@ test "columns are found by name, wherever they've been moved" (seed: u64) {
   var rng = random.new(seed), moved = List.filled_by(table[0].size, at => at)
   rng.shuffle(edit moved)
   separator = each(",", ";", "\t", "|")
-  results = read(:triangle, table.map(row => moved.map(at => row[at]).join(separator)).join("\n"))
+  results =
+    read_unchecked(:triangle, table.map(row => moved.map(at => row[at]).join(separator)).join("\n"))
   expect results.trials.map(trial => trial.is_right) == [true, true, false]
   expect results.unanswered == 1
 }
@@ -127,17 +133,17 @@ test "an empty row is skipped, wherever it is and however many cells it has" {
     "{plain_header}\n,,\n{plain_row}\n",
     ",,,,\n{plain_header}\n{plain_row}\n",
   )
-  expect read(:duo_trio, text).score() == Score.full(1, 1)
+  expect read_unchecked(:duo_trio, text).score() == Score.full(1, 1)
 }
 
 test "what's in an added column isn't taken for the separator" {
   text = "{plain_header},amer;piquant;fruité;vert;mûr;rance\n{plain_row},amer;vert\n"
-  expect read(:duo_trio, text).score() == Score.full(1, 1)
+  expect read_unchecked(:duo_trio, text).score() == Score.full(1, 1)
 }
 
 test "added columns may share a name" {
   text = "{plain_header},notes,notes\n{plain_row},bitter,green\n"
-  expect read(:duo_trio, text).score() == Score.full(1, 1)
+  expect read_unchecked(:duo_trio, text).score() == Score.full(1, 1)
 }
 
 fn saved(rows: [List<Text>], separator: csv.Separator) -> Text {
@@ -170,11 +176,12 @@ test "added columns, empty rows and the separator make no difference to what's r
     rows.insert(rng.below(rows.size + 1), empty)
   }
 
-  expect read(method, saved(rows, each(',', ';', '\t', '|'))) == read(method, saved(plain, ','))
+  expect read_unchecked(method, saved(rows, each(',', ';', '\t', '|')))
+    == read_unchecked(method, saved(plain, ','))
 }
 
 fn mistake_in(method: Method, text: Str, rounds: Rounds = 1) -> Text {
-  _ = read(method, text, none, rounds) catch e { return e.message(method, rounds) }
+  _ = read_unchecked(method, text, rounds) catch e { return e.message(method, rounds) }
   "none"
 }
 
@@ -227,8 +234,11 @@ test "wherever quotes are typed, a sheet is either refused or has all of its ans
   }
 
   (separator, line_end) = (one_of([",", ";", "\t", "|"], edit rng), each("\n", "\r\n"))
-  results = read(method, rows.map(row => row.join(separator)).join(line_end)) catch _ { return }
-  expect results == read(method, saved(plain, ','))
+  results = read_unchecked(method, rows.map(row => row.join(separator)).join(line_end)) catch _ {
+    return
+  }
+
+  expect results == read_unchecked(method, saved(plain, ','))
 }
 
 const line_endings: List<Text> = [
@@ -267,8 +277,8 @@ test "however each line ends, a sheet is either refused or has all of its answer
       text.add("{cells.join(separator)}{if first <= at < last { odd } else { usual }}")
     }
 
-    results = read(method, text) catch _ { continue }
-    expect results == read(method, saved(plain, ','))
+    results = read_unchecked(method, text) catch _ { continue }
+    expect results == read_unchecked(method, saved(plain, ','))
   }
 }
 
@@ -287,7 +297,7 @@ test "line endings that CSV doesn't know can't join all of the rows in groups" (
 
 test "a heading may have several lines" {
   text = "{plain_header},\"tasting{each(line_endings)}notes\"\n{plain_row},bitter\n"
-  expect read(:duo_trio, text).score() == Score.full(1, 1)
+  expect read_unchecked(:duo_trio, text).score() == Score.full(1, 1)
 }
 
 test "whether a note is taken for a row doesn't depend on how its lines end" (seed: u64) {
@@ -305,7 +315,7 @@ test "whether a note is taken for a row doesn't depend on how its lines end" (se
 test "a note of several lines is accepted, even if it mentions an order" {
   note = each("bitter, green, almond,\nartichoke, tomato, pepper", "served late,\nA:AB")
   text = "{plain_header},notes\n{plain_row},\"{note}\"\n"
-  expect read(:duo_trio, text).score() == Score.full(1, 1)
+  expect read_unchecked(:duo_trio, text).score() == Score.full(1, 1)
 }
 
 fn sheet_for(first: Str, second: Str) -> Text {
@@ -337,14 +347,14 @@ test "two cups' codes can't differ only in what nobody can see" {
 
 test "a direction mark doesn't spoil a heading, an order, an answer or an empty row" {
   text = "\u{200f}{plain_header}\n1,\u{200e}A:AB,101,202,101\u{200f}\n\u{200f},,,,\n"
-  expect read(:duo_trio, text).score() == Score.full(1, 1)
+  expect read_unchecked(:duo_trio, text).score() == Score.full(1, 1)
 }
 
 // What a sheet comes to: its results, or else why it's refused.
 type Outcome = scored(Results) | refused(Mistake)
 
 fn outcome(method: Method, rows: [List<Text>]) -> Outcome {
-  :scored(read(method, saved(rows, ',')) catch e { return :refused(e) })
+  :scored(read_unchecked(method, saved(rows, ',')) catch e { return :refused(e) })
 }
 
 test "an invisible character in any cell changes neither a score nor a refusal" (
@@ -425,11 +435,11 @@ test "two names are one taster's exactly when they differ only in the listed loo
     two_rounds = sheet_of_rounds(["{first},1", "{second},2"])
     if other_parts == parts {
       expect mistake_in(:duo_trio, one_round).starts_with("line 3: this taster is also on line 2")
-      expect read(:duo_trio, two_rounds, rounds: 2).tasters.values()
+      expect read_unchecked(:duo_trio, two_rounds, rounds: 2).tasters.values()
         == [Taster { name: unicode.nfc(first), answered: 2, right: 2 }]
     } else {
-      expect read(:duo_trio, one_round).score() == Score.full(2, 2)
-      expect read(:duo_trio, two_rounds, rounds: 2) fails :missing_round(_, 2)
+      expect read_unchecked(:duo_trio, one_round).score() == Score.full(2, 2)
+      expect read_unchecked(:duo_trio, two_rounds, rounds: 2) fails :missing_round(_, 2)
     }
   }
 }
@@ -443,7 +453,7 @@ test "tasters whose names look different both count" {
     ("1", "١"),
     ("01", "١"),
   )
-  expect read(:duo_trio, sheet_for(first, second)).score() == Score.full(2, 2)
+  expect read_unchecked(:duo_trio, sheet_for(first, second)).score() == Score.full(2, 2)
 }
 
 test "a tetrad's answer is two different cups" {
@@ -494,18 +504,20 @@ test "a damaged sheet is read or refused, and never gains a taster" (position: u
   var bytes = copy "taster,order,cup1,cup2,answer\n1,A:AB,101,202,101\n2,B:AB,303,404,\n".bytes
   at = Int(position) % bytes.size
   if byte is some(damage) { bytes[at] = damage } else { bytes.truncate(at) }
-  results = read(:duo_trio, bytes.utf8_lossy()) catch _ { return }
+  results = read_unchecked(:duo_trio, bytes.utf8_lossy()) catch _ { return }
   expect results.trials.size + results.unanswered <= 2
 }
 
 test "a tray that was printed twice has to be there twice" {
   twice = "{plain_header}\n{plain_row}\n2,A:AB,101,202,\n"
-  printed = rows_in(:duo_trio, twice)
-  expect read(:duo_trio, twice, printed).score() == Score.full(1, 1)
-  expect read(:duo_trio, "{twice}3,A:AB,101,202,", printed) fails :wrong_trays(:once_too_often(4))
+  printed = rows_in(:duo_trio, twice, 1)
+  expect read(:duo_trio, twice, printed, 1).score() == Score.full(1, 1)
+  expect read(:duo_trio, "{twice}3,A:AB,101,202,", printed, 1) fails :wrong_trays(
+    :once_too_often(4)
+  )
 
   (kept, gone) = each(("1", "2"), ("2", "1"), ("Amina", "1"))
-  expect read(:duo_trio, "{plain_header}\n{kept},A:AB,101,202,", printed) fails :wrong_trays(
+  expect read(:duo_trio, "{plain_header}\n{kept},A:AB,101,202,", printed, 1) fails :wrong_trays(
     :missing(1, row)
   ) and row.name_key == gone
 }
@@ -572,15 +584,15 @@ test "a round has to be one of the tasting's, in plain digits" {
 
 test "a round and a name are read as they look" {
   text = sheet_of_rounds([" Amina\u{a0} B\u{200f}, 2\u{200e}", "amina b,1"])
-  expect read(:duo_trio, text, rounds: 2).tasters.values()
+  expect read_unchecked(:duo_trio, text, rounds: 2).tasters.values()
     == [Taster { name: "Amina B", answered: 2, right: 2 }]
-  expect read(:duo_trio, "{text}AMINA B,2,A:AB,101,202,", rounds: 2) fails :on_line(4, _)
+  expect read_unchecked(:duo_trio, "{text}AMINA B,2,A:AB,101,202,", rounds: 2) fails :on_line(4, _)
 }
 
 test "the gap that's named is the lowest round of the first taster who has one" {
   text =
     sheet_of_rounds(["Amina,3", "Salma,4", "Driss,2", "SALMA,1", "Amina,1", "Amina,2", "Amina,4"])
-  expect read(:duo_trio, text, rounds: 4) fails :missing_round("Salma", 2)
+  expect read_unchecked(:duo_trio, text, rounds: 4) fails :missing_round("Salma", 2)
 }
 
 test "several rounds need one round column, and one round ignores any" {
@@ -590,14 +602,18 @@ test "several rounds need one round column, and one round ignores any" {
   text = "{plain_header},round,Round\n{plain_row},7,late"
   expect mistake_in(:duo_trio, text, rounds: 2) == "line 1: more than one column is named round"
 
-  expect read(:duo_trio, text).score() == Score.full(1, 1)
+  expect read_unchecked(:duo_trio, text).score() == Score.full(1, 1)
 }
 
 test "a sheet of several rounds may have 100 tasters, and no more" {
   entries = List.filled_by(202, at => "{at / 2},{at % 2 + 1}")
   text = sheet_of_rounds(entries[..200].map(entry => entry[..]))
-  expect read(:duo_trio, text, rounds: 2).score() == Score.full(100, 200, 2)
-  expect read(:duo_trio, text.replace("\n7,2", "\nseven,2"), rounds: 2) fails :missing_round("7", 2)
+  expect read_unchecked(:duo_trio, text, rounds: 2).score() == Score.full(100, 200, 2)
+  expect read_unchecked(
+    :duo_trio,
+    text.replace("\n7,2", "\nseven,2"),
+    rounds: 2,
+  ) fails :missing_round("7", 2)
 
   expect mistake_in(:duo_trio, sheet_of_rounds(entries.map(entry => entry[..])), rounds: 2)
     == "line 202: a sheet can't have more than 100 tasters, which for 2 rounds is 200 rows"

@@ -18,7 +18,7 @@ proof fn one_more_row(method: Method, rows: [Row], row: Row) {
 }
 
 // Each of these tasters takes up a row for every round.
-pub proof fn few_rows_mean_few_tasters(rounds: Int, rows: [Row], tasters: [Text]) {
+proof fn few_rows_mean_few_tasters(rounds: Int, rows: [Row], tasters: [Text]) {
   require rounds >= 0, tasters.all_distinct(taster => taster)
   require every taster in tasters { has_rounds(taster, rounds, rows) }
   claim tasters.size * rounds <= rows.count(row => tasters.has(row.name_key))
@@ -38,7 +38,7 @@ proof fn a_row_for_each_round(taster: Text, rounds: Int, rows: [Row]) {
 }
 
 // The counts that were kept by name are those of the rows.
-pub proof fn trays_are_the_rows(results: Results, method: Method, rows: [Row]) {
+proof fn trays_are_the_rows(results: Results, method: Method, rows: [Row]) {
   require results.counts(method, rows)
   claim results.tasters.values().map(taster => taster.answered)
     == tasters_in(rows).map(taster => answers_from(taster, rows))
