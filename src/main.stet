@@ -8,7 +8,7 @@ import ./layout
 import ./marking { Row }
 import ./method { Method }
 import ./mistake { Mistake }
-import ./panel { Booths, Panel, max_tasters }
+import ./panel { Booths, Panel, largest_panel, max_tasters }
 import ./percent { Percent }
 import ./printing
 import ./report
@@ -17,13 +17,9 @@ import ./sheet
 import ./verdict { Score }
 
 // Whatever is typed or read, no larger panel is ever scored or served. Panel's claims cover plans.
-claim before verdict.weigh(design, score) {
-  score.trays.size <= if design.rounds == 1 { 20_000 } else { 100 }
-}
+claim before verdict.weigh(design, score) { score.trays.size <= largest_panel(design.rounds) }
 
-claim before printing.write(_, tasters, _, rounds) {
-  tasters <= if rounds == 1 { 20_000 } else { 100 }
-}
+claim before printing.write(_, tasters, _, rounds) { tasters <= largest_panel(rounds) }
 
 // Plans and scores tastings that ask whether two oils can be told apart.
 // TEST is triangle, tetrad or duo-trio.
@@ -182,7 +178,7 @@ fn run_plan(design: Design, tasters: Int?, booths: Booths?) {
   claim if succeeds and tasters is none and booths is not none { report.describe_sittings called }
   claim if fails { Console.print never called }
 
-  spec largest = if design.rounds == 1 { 20_000 } else { 100 }
+  spec largest = largest_panel(design.rounds)
   claim if fails {
     match (tasters, booths) {
       (some(size), _) => size < 1 or size > largest
@@ -218,12 +214,12 @@ fn run_fewest_rounds(design: Design, tasters: Int?) {
     tasters is some(size) and proposed.has_fewest_rounds(design, size)
   }
 
-  claim if fails and tasters is some(size) and 1 <= size <= 100 {
+  claim if fails and tasters is some(size) and 1 <= size <= largest_panel(25) {
     every rounds in 1..=25 { panel.is_too_few(design.with_rounds(rounds), size) }
   }
 
   size = tasters else fail cli.invalid("tasters", "--rounds fewest needs --tasters")
-  check_size(size, max_tasters(max_rounds))
+  check_size(size, panel.max_tasters_for_several_rounds)
   found = panel.with_fewest_rounds(design, size) else fail Refusal {
     exit_code: 2,
     message: "a panel of {size} can't meet both limits in up to {max_rounds} rounds, so try more "

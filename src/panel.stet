@@ -4,7 +4,16 @@ import ./crowd
 import ./design { Design, Rounds, max_rounds }
 import ./percent { Chance, is_within }
 
+pub const max_tasters_for_several_rounds = 100
+
 pub fn max_tasters(rounds: Rounds) -> Int {
+  if rounds == 1 { 20_000 } else { max_tasters_for_several_rounds }
+}
+
+// The largest panel that the producer asked for. Claims use this, and code uses `max_tasters`. Keep
+// the two apart: if they shared their numbers, one slip would move the limit and its check
+// together.
+pub spec fn largest_panel(rounds: Int) -> Int {
   if rounds == 1 { 20_000 } else { 100 }
 }
 
@@ -46,7 +55,7 @@ pub type Panel {
   guessing_tally: Tally,   // That score's chances if nobody can tell.
   noticing_tally: Tally?,  // And if too many can, for one round, whose trays are independent.
 }
-  claim @size <= if @design.rounds == 1 { 20_000 } else { 100 }
+  claim @size <= largest_panel(@design.rounds)
   claim is_borderline(@design, @guessing_tally) and @guessing_tally.trays == @size * @design.rounds
   claim if @noticing_tally is some(tally) {
     @design.rounds == 1
@@ -154,7 +163,7 @@ pub fn of_size(design: Design, tasters: Int) -> Panel {
 // since thresholds are whole numbers, and so a panel can fail where a smaller one succeeds.
 pub fn smallest(design: Design) -> Panel? {
   claim terminates
-  spec largest = if design.rounds == 1 { 20_000 } else { 100 }
+  spec largest = largest_panel(design.rounds)
   claim (result is none) == every size in 0..=largest { is_too_few(design, size) }
   claim if result is some(found) {
     found.design == design
@@ -180,7 +189,7 @@ pub fn smallest(design: Design) -> Panel? {
 // does. That needn't be the nearest, since adding a taster can break a limit.
 pub fn Panel.in_full_sittings(self, booths: Booths) -> Panel? {
   claim terminates
-  spec largest = if @design.rounds == 1 { 20_000 } else { 100 }
+  spec largest = largest_panel(@design.rounds)
   claim (result is none) == no_sittings_will_do(@design, booths, @tasters(), largest + 1)
   claim if result is some(found) {
     found.design == @design
@@ -206,7 +215,7 @@ pub fn Panel.in_full_sittings(self, booths: Booths) -> Panel? {
 // Finds the fewest rounds in which this many tasters meet both error limits, if any will do. The
 // design's own number of rounds is ignored.
 pub fn with_fewest_rounds(design: Design, tasters: Int) -> Panel? {
-  require 0 <= tasters <= max_tasters(max_rounds)
+  require 0 <= tasters <= max_tasters_for_several_rounds
   claim terminates
   claim (result is none)
     == every rounds in 1..=25 { is_too_few(design.with_rounds(rounds), tasters) }

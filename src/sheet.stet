@@ -11,7 +11,7 @@ import ./layout { columns, cup_columns }
 import ./marking { Row }
 import ./method { Method }
 import ./mistake { Mistake }
-import ./panel { max_tasters }
+import ./panel { largest_panel, max_tasters }
 import ./printing
 import ./register { Register }
 import ./results { Results }
@@ -37,7 +37,7 @@ pub fn read(method: Method, text: Str, take printed: List<Row>?, rounds: Rounds)
       and has_trays_of(result.trays(), rows)
   }
 
-  spec largest = if rounds == 1 { 20_000 } else { 100 }
+  spec largest = largest_panel(rounds)
   claim if succeeds {
     result.tasters.size <= largest and result.trials.size + result.unanswered <= largest * rounds
   }
