@@ -4,8 +4,7 @@ import ./crowd { Crowd }
 import ./fraction { Fraction }
 import ./method { Method }
 import ./percent { Percent, all_units, is_within }
-
-pub type Risk = Percent where it.units < all_units, "must be below 100%"
+import ./risk { Risk }
 
 pub const max_rounds = 25
 

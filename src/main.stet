@@ -3,7 +3,7 @@ import io
 import system
 import ./checklist
 import ./counting
-import ./design { Design, Risk, Rounds, max_rounds }
+import ./design { Design, Rounds, max_rounds }
 import ./layout
 import ./marking { Row }
 import ./method { Method }
@@ -13,6 +13,7 @@ import ./percent { Percent }
 import ./printing
 import ./report
 import ./results { Results }
+import ./risk { Risk }
 import ./sheet
 import ./verdict { Score }
 
@@ -30,47 +31,28 @@ type Command =
   | orders(test: Method, Serving)  // print balanced serving orders, as a CSV sheet to fill in
   | score(test: Method, Limits, Answers)  // conclude different, similar enough or undecided
 
-// A percentage that's given for a risk, so that a refusal names a risk's range.
-data RiskPercent { percent: Percent }
-
-RiskPercent is Shown {
-  fn text(self) -> Text { "{@percent}" }
-}
-
-RiskPercent is FromText {
-  misfit = "must be above 0% and below 100%, written as 2.5% or 0.025, to at most 14 places"
-
-  fn read(text: Str) -> RiskPercent? { RiskPercent { percent: try Percent.read(text) } }
-}
-
-type StatedRisk = RiskPercent where Risk.of(it.percent) is not none, "must be below 100%"
-
 data Limits {
-  false_alarm: StatedRisk,  // the limit on finding a difference that nobody can taste, such as 5%
-  miss: StatedRisk,         // the limit on missing one that too many can, such as 10%
-  noticers: Percent,        // the share of people who notice that would be too many, such as 30%
+  false_alarm: Risk,  // the limit on finding a difference that nobody can taste, such as 5%
+  miss: Risk,         // the limit on missing one that too many can, such as 10%
+  noticers: Percent,  // the share of people who notice that would be too many, such as 30%
 }
 
 type Count = Int where it >= 0, "can't be negative"
 
 // The value of --tasters. Its range depends on --rounds, so any integer is read, and left for
 // `check_size`. One that doesn't fit in an Int is read as the largest that does.
-data Headcount { size: Int }
+type Headcount = Int where true
 
-Headcount is Shown {
-  fn text(self) -> Text { "{@size}" }
-}
-
-Headcount is FromText {
+Headcount is Shown, FromText {
   misfit = "has to be an integer"
 
+  fn text(self) -> Text { "{Int(self)}" }
+
   fn read(text: Str) -> Headcount? {
-    size = text.parse_int() catch problem {
+    text.parse_int() catch problem {
       if problem is :malformed { return none }
       Int.max_value()
     }
-
-    Headcount { size }
   }
 }
 
@@ -128,9 +110,9 @@ Limits is cli.Cli {
 
 fn Limits.design(self, method: Method, rounds: Rounds) -> Design {
   claim result.method == method and result.noticers == @noticers and result.rounds == rounds
-  claim result.false_alarm == @false_alarm.percent and result.miss == @miss.percent
+  claim result.false_alarm == @false_alarm and result.miss == @miss
 
-  Design(method, @false_alarm.percent, @miss.percent, @noticers, rounds)
+  Design(method, @false_alarm, @miss, @noticers, rounds)
 }
 
 fn check_size(tasters: Int?, largest: Int) {
@@ -234,21 +216,21 @@ fn run_orders(method: Method, serving: Serving) {
     io.printed() is some(output)
       and printing.is_balanced_sheet(
         method,
-        serving.tasters.size * serving.rounds,
+        serving.tasters * serving.rounds,
         serving.rounds,
         output,
       )
   }
 
   claim if succeeds and serving.seed is some(given) {
-    if printing.write(method, serving.tasters.size, given, serving.rounds) returns text {
+    if printing.write(method, serving.tasters, given, serving.rounds) returns text {
       io.printed() == text
     }
   }
 
-  check_size(serving.tasters.size, max_tasters(serving.rounds))
+  check_size(serving.tasters, max_tasters(serving.rounds))
   seed = serving.seed else u64(Random.below(1_000_000_000))
-  io.with_stdout(add => add(printing.write(method, serving.tasters.size, seed, serving.rounds)))
+  io.with_stdout(add => add(printing.write(method, serving.tasters, seed, serving.rounds)))
   (values, rounds) = if serving.rounds == 1 {
     ("both values", "")
   } else {
@@ -257,7 +239,7 @@ fn run_orders(method: Method, serving: Serving) {
 
   io.print_error("""
     Keep this sheet from the tasters. To print it again, use --seed {seed}.
-    Keep {values} for score, which checks the sheet with them: --seed {seed} --tasters {serving.tasters.size}{rounds}
+    Keep {values} for score, which checks the sheet with them: --seed {seed} --tasters {serving.tasters}{rounds}
     Under "answer", write {layout.answer_form(method)}.
     """)
 }
@@ -297,7 +279,7 @@ fn run_score(design: Design, answers: Answers) {
   claim before verdict.weigh(asked, _) { asked == design }
   claim before verdict.weigh(_, score) {
     if answers.sheet is none {
-      answers.tasters?.size is some(tasters)
+      answers.tasters is some(tasters)
         and score.trays == design.trays_each(tasters)
         and answers.right == score.right
     } else {
@@ -318,7 +300,7 @@ fn run_score(design: Design, answers: Answers) {
   claim before verdict.weigh(_, _) {
     if answers.sheet is not none and (answers.seed is not none or answers.tasters is not none) {
       answers.seed is some(seed)
-        and answers.tasters?.size is some(tasters)
+        and answers.tasters is some(tasters)
         and any io.Reader.read_all(_, _) returned bytes {
           bytes.utf8() is some(text)
             and if sheet.rows_in(design.method, text, design.rounds) returns rows
@@ -341,10 +323,10 @@ fn run_score(design: Design, answers: Answers) {
     }
   }
 
-  check_size(answers.tasters?.size, max_tasters(design.rounds))
-  match (answers.sheet, answers.right, answers.tasters?.size) {
+  check_size(answers.tasters, max_tasters(design.rounds))
+  match (answers.sheet, answers.right, answers.tasters) {
     (some(file), none, _) => {
-      printed = match (answers.tasters?.size, answers.seed) {
+      printed = match (answers.tasters, answers.seed) {
         (some(tasters), some(seed)) =>
           some(sheet.printed_rows(design.method, tasters, seed, design.rounds))
         (none, none) => none
@@ -374,8 +356,8 @@ fn run() {
   match cli.read<Command>("tasters", reject_repeats: true) {
     :odds(method) => Console.print(report.describe_odds(method))
     :plan(method, limits, plan) => match plan.rounds {
-      :fixed(rounds) => run_plan(limits.design(method, rounds), plan.tasters?.size, plan.booths)
-      :fewest => run_fewest_rounds(limits.design(method, 1), plan.tasters?.size)
+      :fixed(rounds) => run_plan(limits.design(method, rounds), plan.tasters, plan.booths)
+      :fewest => run_fewest_rounds(limits.design(method, 1), plan.tasters)
     }
     :orders(method, serving) => run_orders(method, serving)
     :score(method, limits, answers) => run_score(limits.design(method, answers.rounds), answers)
