@@ -12,6 +12,9 @@ pub const max_rounds = 25
 pub type Rounds = Int where 1 <= it <= max_rounds
 
 // A test and the producer's limits.
+pub data Goal { method: Method, false_alarm: Risk, miss: Risk, noticers: Percent }
+
+// A goal, the number of rounds to meet it in, and the odds that follow from it.
 pub type Design {
   pub readonly method: Method,
   pub readonly rounds: Rounds,
@@ -29,16 +32,11 @@ pub type Design {
   claim (@noticing.whole - @noticing.part) * all_units * @guessing.whole
     == (all_units - @noticers.units) * (@guessing.whole - @guessing.part) * @noticing.whole
 
-pub fn Design.new(
-  method: Method,
-  false_alarm: Risk,
-  miss: Risk,
-  noticers: Percent,
-  rounds: Rounds,
-) -> Design {
-  claim result.method == method and result.noticers == noticers and result.rounds == rounds
-  claim result.false_alarm == false_alarm and result.miss == miss
+pub fn Goal.in_rounds(self, rounds: Rounds) -> Design {
+  claim result.method == @method and result.noticers == @noticers and result.rounds == rounds
+  claim result.false_alarm == @false_alarm and result.miss == @miss
 
+  Goal { method, false_alarm, miss, noticers } = self
   guessing = method.guess()
   share = noticers.fraction()
   noticing = Fraction {
@@ -49,8 +47,6 @@ pub fn Design.new(
   crowd = Crowd { share, guess: guessing }
   Design { method, rounds, false_alarm, miss, noticers, guessing, noticing, crowd }
 }
-
-pub fn Design.with_rounds(self, rounds: Rounds) -> Design { Design { ..self, rounds } }
 
 // How many trays each taster has, if none is left out.
 pub spec fn Design.trays_each(self, tasters: Int) -> [Size] {

@@ -3,7 +3,7 @@ import io
 import system
 import ./checklist
 import ./counting
-import ./design { Design, Rounds, max_rounds }
+import ./design { Design, Goal, Rounds, max_rounds }
 import ./layout
 import ./marking { Row }
 import ./method { Method }
@@ -108,11 +108,11 @@ Limits is cli.Cli {
   noticers as "--pd --noticers PERCENT"
 }
 
-fn Limits.design(self, method: Method, rounds: Rounds) -> Design {
-  claim result.method == method and result.noticers == @noticers and result.rounds == rounds
+fn Limits.goal(self, method: Method) -> Goal {
+  claim result.method == method and result.noticers == @noticers
   claim result.false_alarm == @false_alarm and result.miss == @miss
 
-  Design(method, @false_alarm, @miss, @noticers, rounds)
+  Goal { method, false_alarm: @false_alarm, miss: @miss, noticers: @noticers }
 }
 
 fn check_size(tasters: Int?, largest: Int) {
@@ -191,18 +191,18 @@ fn run_plan(design: Design, tasters: Int?, booths: Booths?) {
   })
 }
 
-fn run_fewest_rounds(design: Design, tasters: Int?) {
+fn run_fewest_rounds(goal: Goal, tasters: Int?) {
   claim before report.describe_fewest_rounds(proposed) {
-    tasters is some(size) and proposed.has_fewest_rounds(design, size)
+    tasters is some(size) and proposed.has_fewest_rounds(goal, size)
   }
 
   claim if fails and tasters is some(size) and 1 <= size <= largest_panel(25) {
-    every rounds in 1..=25 { panel.is_too_few(design.with_rounds(rounds), size) }
+    every rounds in 1..=25 { panel.is_too_few(goal.in_rounds(rounds), size) }
   }
 
   size = tasters else fail cli.invalid("tasters", "--rounds fewest needs --tasters")
   check_size(size, panel.max_tasters_for_several_rounds)
-  found = panel.with_fewest_rounds(design, size) else fail Refusal {
+  found = panel.with_fewest_rounds(goal, size) else fail Refusal {
     exit_code: 2,
     message: "a panel of {size} can't meet both limits in up to {max_rounds} rounds, so try more "
       + "tasters, or looser limits: a larger --noticers, --false-alarm or --miss",
@@ -356,11 +356,12 @@ fn run() {
   match cli.read<Command>("tasters", reject_repeats: true) {
     :odds(method) => Console.print(report.describe_odds(method))
     :plan(method, limits, plan) => match plan.rounds {
-      :fixed(rounds) => run_plan(limits.design(method, rounds), plan.tasters, plan.booths)
-      :fewest => run_fewest_rounds(limits.design(method, 1), plan.tasters)
+      :fixed(rounds) => run_plan(limits.goal(method).in_rounds(rounds), plan.tasters, plan.booths)
+      :fewest => run_fewest_rounds(limits.goal(method), plan.tasters)
     }
     :orders(method, serving) => run_orders(method, serving)
-    :score(method, limits, answers) => run_score(limits.design(method, answers.rounds), answers)
+    :score(method, limits, answers) =>
+      run_score(limits.goal(method).in_rounds(answers.rounds), answers)
   }
 }
 

@@ -1,7 +1,7 @@
 // How many tasters a design needs.
 import ./binomial { Tally, all_ways, ways_at_least }
 import ./crowd
-import ./design { Design, Rounds, max_rounds }
+import ./design { Design, Goal, Rounds, max_rounds }
 import ./percent { Chance, is_within }
 
 pub const max_tasters_for_several_rounds = 100
@@ -212,32 +212,30 @@ pub fn Panel.in_full_sittings(self, booths: Booths) -> Panel? {
   panel
 }
 
-// Finds the fewest rounds in which this many tasters meet both error limits, if any will do. The
-// design's own number of rounds is ignored.
-pub fn with_fewest_rounds(design: Design, tasters: Int) -> Panel? {
+// Finds the fewest rounds in which this many tasters meet both error limits, if any will do.
+pub fn with_fewest_rounds(goal: Goal, tasters: Int) -> Panel? {
   require 0 <= tasters <= max_tasters_for_several_rounds
   claim terminates
-  claim (result is none)
-    == every rounds in 1..=25 { is_too_few(design.with_rounds(rounds), tasters) }
-  claim if result is some(found) { found.has_fewest_rounds(design, tasters) }
+  claim (result is none) == every rounds in 1..=25 { is_too_few(goal.in_rounds(rounds), tasters) }
+  claim if result is some(found) { found.has_fewest_rounds(goal, tasters) }
 
   for rounds in 1..max_rounds + 1 {
     // Every number that has been passed over was too few.
-    invariant every fewer in 1..rounds { is_too_few(design.with_rounds(fewer), tasters) }
+    invariant every fewer in 1..rounds { is_too_few(goal.in_rounds(fewer), tasters) }
 
-    panel = of_size(design.with_rounds(rounds), tasters)
+    panel = of_size(goal.in_rounds(rounds), tasters)
     if panel.is_enough() { return panel }
   }
 
   none
 }
 
-// True if the panel has this size and these limits, meets them, and couldn't in fewer rounds.
-pub spec fn Panel.has_fewest_rounds(self, design: Design, tasters: Int) -> Bool {
-  @design == design.with_rounds(@design.rounds)
+// True if the panel has this size and this goal, meets its limits, and couldn't in fewer rounds.
+pub spec fn Panel.has_fewest_rounds(self, goal: Goal, tasters: Int) -> Bool {
+  @design == goal.in_rounds(@design.rounds)
     and @tasters() == tasters
     and meets_limits(@design, tasters, @threshold())
-    and every fewer in 1..@design.rounds { is_too_few(design.with_rounds(fewer), tasters) }
+    and every fewer in 1..@design.rounds { is_too_few(goal.in_rounds(fewer), tasters) }
 }
 
 // One more tray makes any score easier to reach, but not the score above it.

@@ -1,5 +1,5 @@
 import ./model { Question }
-import ./samples { design_for, stated }
+import ./samples { design_for, goal_for, stated }
 import ./method { Method }
 
 fn smallest_size(design: Design) -> Int {
@@ -85,7 +85,7 @@ test "the fewest rounds are the model's" {
   expected = List
     .filled_by(25, at => at + 1)
     .first_where(rounds => question.threshold(tasters, rounds) is not none)
-  found = with_fewest_rounds(design_for(question), tasters)
+  found = with_fewest_rounds(goal_for(question), tasters)
   expect found.map(panel => Int(panel.design.rounds)) == expected.map(rounds => rounds)
 }
 

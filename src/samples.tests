@@ -1,10 +1,19 @@
 // Helpers for writing the tests' inputs.
-import ./design { Design, Rounds }
+import ./design { Design, Goal, Rounds }
 import ./method { Method }
 import ./model { Question }
 import ./percent { Percent }
 
 pub fn percent(text: Str) -> Percent { Percent.read(text) else panic("that's a percentage") }
+
+fn stated_goal(method: Method, false_alarm: Str, miss: Str, noticers: Str) -> Goal {
+  Goal {
+    method,
+    false_alarm: percent(false_alarm),
+    miss: percent(miss),
+    noticers: percent(noticers),
+  }
+}
 
 pub fn stated(
   method: Method,
@@ -13,10 +22,14 @@ pub fn stated(
   noticers: Str,
   rounds: Rounds = 1,
 ) -> Design {
-  Design(method, percent(false_alarm), percent(miss), percent(noticers), rounds)
+  stated_goal(method, false_alarm, miss, noticers).in_rounds(rounds)
+}
+
+pub fn goal_for(question: Question) -> Goal {
+  Question { method, false_alarm, miss, noticers } = question
+  stated_goal(method, "{false_alarm}%", "{miss}%", "{noticers}%")
 }
 
 pub fn design_for(question: Question, rounds: Rounds = 1) -> Design {
-  Question { method, false_alarm, miss, noticers } = question
-  stated(method, "{false_alarm}%", "{miss}%", "{noticers}%", rounds)
+  goal_for(question).in_rounds(rounds)
 }
