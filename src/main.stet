@@ -3,14 +3,14 @@ import io
 import system
 import ./checklist
 import ./counting
-import ./design { Design, Goal, Rounds, max_rounds }
-import ./layout
+import ./design { Design, Goal, Rounds }
 import ./marking { Row }
 import ./method { Method }
 import ./mistake { Mistake }
 import ./panel { Booths, Panel, largest_panel, max_tasters }
 import ./percent { Percent }
 import ./printing
+import ./refusal { Refusal }
 import ./report
 import ./results { Results }
 import ./risk { Risk }
@@ -121,18 +121,9 @@ fn check_size(tasters: Int?, largest: Int) {
   }
 }
 
-// Why a run stopped, and its exit code: 1 for a mistake in a sheet, or 2 for a sheet that couldn't
-// be opened or limits that no panel meets.
-data Refusal { exit_code: u8, message: Text }
-
 fn plan_sittings(smallest: Panel, booths: Booths) -> Text {
-  invited = smallest.in_full_sittings(booths) else fail Refusal {
-    exit_code: 2,
-    message: "no panel of up to {max_tasters(smallest.design.rounds)} fills sittings of {booths} and "
-      + "meets both limits, so try another --booths, or looser limits: "
-      + "a larger --noticers, --false-alarm or --miss",
-  }
-
+  invited = smallest.in_full_sittings(booths)
+    else fail Refusal.no_full_sittings(smallest.design.rounds, booths)
   report.describe_sittings(invited, booths)
 }
 
@@ -173,18 +164,7 @@ fn run_plan(design: Design, tasters: Int?, booths: Booths?) {
   Console.print(match tasters {
     some(size) => report.describe_chosen_panel(panel.of_size(design, size))
     none => {
-      advice = if design.rounds == 1 {
-        "looser ones"
-      } else {
-        "another number of --rounds, or looser limits"
-      }
-
-      smallest = panel.smallest(design) else fail Refusal {
-        exit_code: 2,
-        message: "no panel of up to {max_tasters(design.rounds)} meets both limits, so try {advice}: "
-          + "a larger --noticers, --false-alarm or --miss",
-      }
-
+      smallest = panel.smallest(design) else fail Refusal.no_panel(design.rounds)
       text = report.describe_smallest_panel(smallest)
       if booths is some(seats) { "{text}\n\n{plan_sittings(smallest, seats)}" } else { text }
     }
@@ -202,12 +182,7 @@ fn run_fewest_rounds(goal: Goal, tasters: Int?) {
 
   size = tasters else fail cli.invalid("tasters", "--rounds fewest needs --tasters")
   check_size(size, panel.max_tasters_for_several_rounds)
-  found = panel.with_fewest_rounds(goal, size) else fail Refusal {
-    exit_code: 2,
-    message: "a panel of {size} can't meet both limits in up to {max_rounds} rounds, so try more "
-      + "tasters, or looser limits: a larger --noticers, --false-alarm or --miss",
-  }
-
+  found = panel.with_fewest_rounds(goal, size) else fail Refusal.no_rounds(size)
   Console.print(report.describe_fewest_rounds(found))
 }
 
@@ -231,26 +206,14 @@ fn run_orders(method: Method, serving: Serving) {
   check_size(serving.tasters, max_tasters(serving.rounds))
   seed = serving.seed else u64(Random.below(1_000_000_000))
   io.with_stdout(add => add(printing.write(method, serving.tasters, seed, serving.rounds)))
-  (values, rounds) = if serving.rounds == 1 {
-    ("both values", "")
-  } else {
-    ("these values", " --rounds {serving.rounds}")
-  }
-
-  io.print_error("""
-    Keep this sheet from the tasters. To print it again, use --seed {seed}.
-    Keep {values} for score, which checks the sheet with them: --seed {seed} --tasters {serving.tasters}{rounds}
-    Under "answer", write {layout.answer_form(method)}.
-    """)
+  io.print_error(report.describe_printing(method, serving.tasters, seed, serving.rounds))
 }
 
 fn load_sheet(design: Design, file: cli.FileOrDash, take printed: List<Row>?) -> Results {
-  bytes = io.reader_or_stdin(file.path()).read_all() catch e {
-    fail Refusal { exit_code: 2, message: "{e}" }
-  }
+  bytes = io.reader_or_stdin(file.path()).read_all() catch e { fail Refusal.unreadable_sheet(e) }
 
   read_answers(design, bytes, printed) catch e {
-    fail Refusal { exit_code: 1, message: e.message(design.method, design.rounds) }
+    fail Refusal.bad_sheet(e, design.method, design.rounds)
   }
 }
 
@@ -260,11 +223,6 @@ fn read_answers(design: Design, bytes: [u8], take printed: List<Row>?) -> Result
   if results.trials.is_empty() { fail Mistake.no_answers }
   results
 }
-
-const unchecked_notice = """
-  This sheet wasn't checked against the one that was printed.
-  To check it, add the --seed and --tasters that it was printed with.
-  """
 
 fn print_findings(design: Design, score: Score) {
   claim io.printed() is some(output)
@@ -337,7 +295,7 @@ fn run_score(design: Design, answers: Answers) {
       print_findings(design, results.score())
       for remark in report.remarks_on_sheet(design, results) { Console.print("\n{remark}") }
       if design.rounds > 1 { Console.print("\n{report.describe_tasters(results)}") }
-      if answers.seed is none { io.print_error(unchecked_notice) }
+      if answers.seed is none { io.print_error(report.unchecked_notice) }
     }
     (none, some(right), some(tasters)) => {
       if answers.seed is not none { fail cli.invalid("tasters", "--seed needs a sheet to check") }
@@ -370,7 +328,7 @@ fn main() -> u8 {
     return match e {
       cli.Error(problem) => cli.report(problem)
       Refusal(refusal) =>
-        io.report(refusal.exit_code, "tasters: {system.unquoted_line(refusal.message)}")
+        io.report(refusal.exit_code(), "tasters: {system.unquoted_line(refusal.message())}")
       io.Error(problem) => io.report(101, "tasters: the output was lost: {problem}")
     }
   }

@@ -143,7 +143,7 @@ test "a sheet, from a file or a pipe, scores just as its counts do" with scenari
     counted = run_command("score duo-trio {limits} --right 2 --tasters 3")
     expect counted.exit_code == 0
     expect counted.stderr == ""
-    unchecked = CommandResult { ..counted, stderr: "{unchecked_notice}\n" }
+    unchecked = CommandResult { ..counted, stderr: "{report.unchecked_notice}\n" }
     expect run_command("score duo-trio {limits} sheet.csv") == unchecked
     expect run_command("score duo-trio {limits} -", input: text) == unchecked
   })

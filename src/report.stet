@@ -1,5 +1,6 @@
 // Puts results into words.
-import ./design { Design }
+import ./design { Design, Rounds }
+import ./layout
 import ./method { Method }
 import ./panel { Booths, Panel, max_tasters }
 import ./percent { Chance, Percent }
@@ -11,6 +12,11 @@ const larger_sizes_shown = 10
 pub const low_score_caution = """
   Caution: even guessers would score this low less than 1 time in 100.
     Check the instructions, the pouring and the sheet before you rely on it.
+  """
+
+pub const unchecked_notice = """
+  This sheet wasn't checked against the one that was printed.
+  To check it, add the --seed and --tasters that it was printed with.
   """
 
 fn introduce(method: Method) -> Text {
@@ -175,5 +181,20 @@ pub fn describe_sittings(panel: Panel, booths: Booths) -> Text {
   """
     For full sittings of {booths}, invite {tasters}, which makes {sittings}.
       {describe_thresholds(panel)}
+    """
+}
+
+// Says what to do with a sheet that has just been printed.
+pub fn describe_printing(method: Method, tasters: Int, seed: u64, rounds: Rounds) -> Text {
+  (values, rounds_option) = if rounds == 1 {
+    ("both values", "")
+  } else {
+    ("these values", " --rounds {rounds}")
+  }
+
+  """
+    Keep this sheet from the tasters. To print it again, use --seed {seed}.
+    Keep {values} for score, which checks the sheet with them: --seed {seed} --tasters {tasters}{rounds_option}
+    Under "answer", write {layout.answer_form(method)}.
     """
 }
