@@ -3,6 +3,7 @@ import csv
 import random { Rng }
 import server/scenarios { CommandResult, run_command, write_file }
 import ./model { Question }
+import ./samples { Between }
 
 fn with_tool(scene: fn()) { scenarios.run(main, autostart: false, scene) }
 
@@ -260,7 +261,6 @@ test "deleted rows are noticed" with scenarios {
 
 type Slip = move_row | delete_row | copy_row | swap_cups | swap_cells | sort_a_column
 type Slips = List<Slip> where it.size <= 3
-type SmallPanel = Int where 4 <= it <= 12
 
 // A tray here is the cells of a row from its order to its last code.
 fn Slip.apply(self, edit trays: List<List<Text>>, edit rng: Rng) {
@@ -282,7 +282,7 @@ fn Slip.apply(self, edit trays: List<List<Text>>, edit rng: Rng) {
 }
 
 test "a checked sheet gets its usual report if it has the printed trays, and otherwise none" (
-  tasters: SmallPanel,
+  tasters: Between<4, 12>,
   seed: u64,
   slips: Slips,
 ) with scenarios {
@@ -849,12 +849,10 @@ test "the caution about a low score comes before a sheet's other remarks" with s
   })
 }
 
-type FewRounds = Int where 1 <= it <= 4
-
 test "whatever the limits and rounds, just the scores that guessers seldom sink to get a caution" (
   question: Question,
-  tasters: SmallPanel,
-  rounds: FewRounds,
+  tasters: Between<4, 12>,
+  rounds: Between<1, 4>,
 ) with scenarios {
   Question { method, false_alarm, miss, noticers } = question
   command = "score {method.name.replace("_", "-")} --tasters {tasters} --rounds {rounds} "

@@ -1,5 +1,5 @@
 import ./model { Question }
-import ./samples { design_for, goal_for, stated }
+import ./samples { Between, design_for, goal_for, stated }
 import ./method { Method }
 
 fn smallest_size(design: Design) -> Int {
@@ -46,11 +46,9 @@ test "a limit is met exactly as stated, to its last place" {
   expect smallest_size(stated(:duo_trio, "25%", "18.99999999999999%", "80%")) == 5
 }
 
-type FewRounds = Int where 2 <= it <= 5
-
 test "over several rounds, each size is enough when the model says so" (
   question: Question,
-  rounds: FewRounds,
+  rounds: Between<2, 5>,
 ) {
   for tasters in 0..=8 {
     panel = of_size(design_for(question, rounds), tasters)

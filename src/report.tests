@@ -1,8 +1,6 @@
 import big { Integer }
 import ./model { Question }
-import ./samples { design_for }
-
-type SmallPanel = Int where 1 <= it <= 20
+import ./samples { Between, design_for }
 
 fn comparison(some_counts: [Integer], all_counts: [Integer], limit: Int) -> Text {
   side = if model.is_rare(some_counts, all_counts, limit) { "within" } else { "over" }
@@ -11,7 +9,7 @@ fn comparison(some_counts: [Integer], all_counts: [Integer], limit: Int) -> Text
 
 test "each chance in a score's report is the model's, under its own heading" (
   question: Question,
-  tasters: SmallPanel,
+  tasters: Between<1, 20>,
   pick: u8,
 ) {
   Question { false_alarm, miss, noticers, .. } = question
@@ -39,7 +37,7 @@ test "each chance in a score's report is the model's, under its own heading" (
 
 test "each chance in a plan is the model's, under its own heading" (
   question: Question,
-  tasters: SmallPanel,
+  tasters: Between<1, 20>,
 ) {
   Question { false_alarm, miss, noticers, .. } = question
   alike = question.scores(0, tasters)
@@ -57,7 +55,7 @@ test "each chance in a plan is the model's, under its own heading" (
 
 test "a plan's headline, threshold and larger sizes are the model's" (
   question: Question,
-  tasters: SmallPanel,
+  tasters: Between<1, 20>,
 ) {
   text = describe_chosen_panel(panel.of_size(design_for(question), tasters))
   expect text.contains(match question.threshold(tasters) {

@@ -4,6 +4,9 @@ import ./method { Method }
 import ./model { Question }
 import ./percent { Percent }
 
+// A generated number, such as a panel's size, in a range that each test chooses for itself.
+pub type Between<low, high> = Int where low <= it <= high
+
 pub fn percent(text: Str) -> Percent { Percent.read(text) else panic("that's a percentage") }
 
 fn stated_goal(method: Method, false_alarm: Str, miss: Str, noticers: Str) -> Goal {

@@ -3,6 +3,7 @@ import random { Rng }
 import ./printing { write }
 import ./results { Taster }
 import ./verdict { Score }
+import ./samples { Between }
 
 test "a sheet has balanced orders, and different three-digit codes for each taster's cups" (
   method: Method,
@@ -522,13 +523,10 @@ test "a tray that was printed twice has to be there twice" {
   ) and row.name_key == gone
 }
 
-type SmallPanel = Int where 1 <= it <= 9
-type SeveralRounds = Int where 2 <= it <= 25
-
 test "several rounds have the trays of one large round, and go through the tasters in turn" (
   method: Method,
-  tasters: SmallPanel,
-  rounds: SeveralRounds,
+  tasters: Between<1, 9>,
+  rounds: Between<2, 25>,
   seed: u64,
 ) {
   single = csv.rows(write(method, tasters * rounds, seed, 1), ',')
@@ -544,8 +542,8 @@ test "several rounds have the trays of one large round, and go through the taste
 
 test "a printed sheet of several rounds passes its check, and each taster gets their own answers" (
   method: Method,
-  tasters: SmallPanel,
-  rounds: SeveralRounds,
+  tasters: Between<1, 9>,
+  rounds: Between<2, 25>,
   seed: u64,
 ) {
   var rng = random.new(seed), rows = csv.rows(write(method, tasters, seed, rounds), ',')

@@ -1,14 +1,12 @@
 import big { Integer }
 import ./model { Question }
-import ./samples { design_for, stated }
-
-type SmallPanel = Int where 0 <= it <= 30
+import ./samples { Between, design_for, stated }
 
 fn verdict_on(design: Design, tasters: Int, right: Int) -> Verdict {
   weigh(design, Score.full(tasters, right)).verdict
 }
 
-test "every score gets the model's verdict" (question: Question, tasters: SmallPanel) {
+test "every score gets the model's verdict" (question: Question, tasters: Between<0, 30>) {
   for right in 0..=tasters {
     expect verdict_on(design_for(question), tasters, right).text == question.verdict(tasters, right)
   }
@@ -47,7 +45,7 @@ test "a small but real difference is a difference" {
 
 test "oils that too many can tell apart seldom pass as similar, however many that is" (
   question: Question,
-  tasters: SmallPanel,
+  tasters: Between<0, 30>,
   true_share: model.WholeShare,
 ) {
   chances = question.scores(max(true_share, question.noticers), tasters)
