@@ -14,3 +14,14 @@ test "odds shows where the odds of a guess come from" with scenarios {
     expect run_command("odds hexagon").exit_code == 2
   })
 }
+
+test "a tetrad's odds count either pair as right" with scenarios {
+  with_tool(() => {
+    expect run_command("odds tetrad") == printed("""
+      Tetrad test: sort four cups into two pairs. A guess is right 1 time in 3.
+
+      There are 6 serving orders: AABB ABAB ABBA BAAB BABA BBAA
+      Each has 6 possible answers, and 12 of those 36 are right.
+      """)
+  })
+}

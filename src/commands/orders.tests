@@ -22,6 +22,24 @@ test "orders prints a sheet, and says how to fill it in" with scenarios {
   })
 }
 
+test "a tetrad's sheet has four cups, and uses every order before it repeats one" with scenarios {
+  with_tool(() => {
+    result = run_command("orders tetrad --tasters 7 --seed 7")
+    expect result.exit_code == 0 and result.stderr.contains("--seed 7 --tasters 7")
+    expect result.stdout == """
+      taster,order,cup1,cup2,cup3,cup4,answer
+      1,AABB,587,758,945,893,
+      2,BBAA,506,605,332,521,
+      3,ABBA,240,221,255,687,
+      4,BAAB,700,353,775,218,
+      5,ABAB,136,631,259,533,
+      6,BABA,178,224,841,986,
+      7,ABBA,926,482,420,720,
+
+      """
+  })
+}
+
 test "without a seed each sheet is new, and names the seed that repeats it" with scenarios {
   with_tool(() => {
     first = run_command("orders tetrad --tasters 9")

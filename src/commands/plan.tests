@@ -39,6 +39,23 @@ test "plan checks a size of the producer's choosing" with scenarios {
   })
 }
 
+test "plan shows the limit that a chosen size breaks, and the sizes that would do" with scenarios {
+  with_tool(() => {
+    expect run_command("plan triangle --alpha 0.05 --beta 0.1 --pd 0.3 --tasters 54") == printed("""
+      Triangle test: pick the odd cup from three. A guess is right 1 time in 3.
+
+      A panel of 54 can't meet both limits.
+        25 or more right means different. The tasting may end undecided.
+        If nobody can tell, the chance of a false alarm
+        is 3.25%, which is within your limit of 5%.
+        If 30% of people can tell, the chance of missing it
+        is 12.06%, which is over your limit of 10%.
+
+      Larger sizes up to 64 that meet both limits: 55, 57, 58, 59, 60, 61, 62, 63, 64
+      """)
+  })
+}
+
 test "the list of larger sizes stops at the largest panel" with scenarios {
   with_tool(() => {
     expect run_command("plan triangle {limits} --tasters 19997") == printed("""

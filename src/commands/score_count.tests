@@ -34,6 +34,25 @@ test "score explains each of the other conclusions" with scenarios {
   })
 }
 
+test "evidence of both kinds is shown in full, and means different" with scenarios {
+  with_tool(() => {
+    expect run_command("score tetrad {limits} --right 120 --tasters 300") == printed("""
+      Tetrad test: sort four cups into two pairs. A guess is right 1 time in 3.
+      Right answers: 120 of 300
+
+      Evidence of a difference: yes
+        If nobody could tell, the chance of 120 or more right
+        would be 0.92%, which is within your limit of 5%.
+      Evidence of similarity: yes
+        If 30% of people could tell, the chance of 120 or fewer right
+        would be under 0.01%, which is within your limit of 10%.
+
+      Conclusion: different
+        Some people can tell the oils apart, though the evidence is that fewer than 30% can.
+      """)
+  })
+}
+
 test "five trays each from 12 tasters are weaker evidence than one each from 60" with scenarios {
   with_tool(() => {
     expect run_command("score triangle {limits} --right 26 --tasters 60").stdout

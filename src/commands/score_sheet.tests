@@ -30,6 +30,37 @@ test "score points out missing answers, and orders that ended up unbalanced" wit
   })
 }
 
+test "a sheet may have a byte-order mark, bars, CR LF and a note of two lines" with scenarios {
+  text = "\u{feff}Taster|Order|Cup1|Cup2|Answer|Notes\r\nAmina|A:AB|101|202|101|\r\n"
+    + "Driss|A:AB|303|404|303|\"amer,\r\nvert\"\r\nSalma|B:BA|505|606|606|\r\n"
+    + "Omar|B:AB|707|808||\r\nNadia|A:AB|909|110|909|\r\n"
+  with_tool(() => {
+    result = run_command("score duo-trio {limits} -", input: text)
+    expect result.exit_code == 0 and result.stderr.contains("wasn't checked")
+    expect result.stdout == """
+      Duo-trio test: match one of two cups to a reference. A guess is right 1 time in 2.
+      Right answers: 3 of 4
+
+      Evidence of a difference: no
+        If nobody could tell, the chance of 3 or more right
+        would be 31.25%, which is over your limit of 5%.
+      Evidence of similarity: no
+        If 30% of people could tell, the chance of 3 or fewer right
+        would be 82.15%, which is over your limit of 10%.
+
+      Conclusion: undecided
+        No difference was shown, but that doesn't show that the oils are alike.
+
+      Left out: 1 taster with no answer.
+        That's only fair if they didn't taste. Anyone who tasted has to answer, even by guessing.
+
+      Caution: the serving orders that were answered aren't balanced.
+        If tasters tend to favor one position, that could sway the result.
+
+      """
+  })
+}
+
 test "a sheet of several rounds is scored by the trays that each taster answered" with scenarios {
   text = """
     taster,round,order,cup1,cup2,cup3,answer
@@ -150,6 +181,17 @@ test "ditto marks don't hide a taster if the line between them ends in a lone CR
   with_tool(() => {
     expect run_command("score triangle {limits} -", input: text) == sheet_refused(
       "line 3: a quote isn't closed on this line, so another taster's row is inside its cell"
+    )
+  })
+}
+
+test "a sheet whose rows are paired up by Unicode's line separator is refused" with scenarios {
+  text = "taster,order,cup1,cup2,cup3,answer,notes\u{2028}1,AAB,885,155,195,885,\n"
+    + "2,BBA,463,237,588,588,\u{2028}3,ABB,758,945,893,945,\n"
+  with_tool(() => {
+    write_file("sheet.csv", text)
+    expect run_command("score triangle {limits} sheet.csv") == sheet_refused(
+      "line 1: a taster's row has run into the header, so save the sheet with LF or CR LF line endings"
     )
   })
 }
