@@ -114,7 +114,7 @@ fn count_rows(method: Method, rounds: Rounds, table: Table, take printed: List<R
 
   var register = Register(method, rounds), to_find = printed.map(all => Checklist(all))
   for at, line in table.lines {
-    invariant register.method == method and register.rounds == rounds
+    // Every line so far has been counted, and ticked off if there is a checklist.
     invariant register.rows == rows[..at]
     invariant to_find?.printed == printed
     invariant if to_find is some(trays) { trays.ticked == register.rows }
@@ -124,7 +124,6 @@ fn count_rows(method: Method, rounds: Rounds, table: Table, take printed: List<R
     row = tidy_row(method, rounds, table.names, line.cells)
     register.add(row, line.number)
     if edit to_find is some(trays) {
-      prove register.rows == rows[..at + 1]
       proof checklist.first_rows_fit(rows, at + 1, trays.printed)
       trays.tick(row, line.number)
     }
